@@ -1,0 +1,15 @@
+# Notes
+
+## Open questions
+- **Where is the hospital's Python module?** It didn't come with the spec, so legacy/night_rota.py is a stand-in, written from the spec's one sentence about it. Its model of hearing, and so the floor plan in a ward file, is a guess. src/old_module.py is the only code that calls it. Until the real one is put there, "the old plan" means the stand-in's.
+- **Does the old plan respect the staff?** We take "as early as allowed" to mean that it waits for a free worker. If it didn't, no plan that people can carry out could be promised to match it.
+- **What if the old module can't fit every chore in?** Then there's no old plan to compare with. The command still looks for a timetable, and says that the old one is missing.
+- **May a better-off room lose quiet so that a worse-off one gains?** We take it that it may, since the spec protects only the worst-off room. The report shows each loss.
+
+## Rules that must always hold
+1. Every chore happens exactly once, and starts and ends within its window.
+2. A chore that's marked fixed never moves.
+3. No worker does two things at once.
+4. Nobody is given a chore that they lack the skill for, or while they're off duty or on a break.
+5. The worst-off room's longest quiet is never shorter than the worst-off room's under the old plan.
+6. The quiet that's reported for a room is real: it hears no chore then, and has no longer stretch.
