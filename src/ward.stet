@@ -1,0 +1,58 @@
+// One night on a ward: its rooms, its staff and the chores to be done.
+
+pub const minutes_per_day = 1440
+
+// A time, in minutes since the night began.
+pub type Minute = Int where 0 <= it < minutes_per_day
+pub type Length = Int where 1 <= it < minutes_per_day
+
+// The minutes from `from` up to, but not including, `to`.
+pub data Span { from: Minute, to: Minute } where from <= to
+
+pub fn Span.minutes(self) -> Int { @to - @from }
+
+pub type Timing = fixed(start: Minute) | window(Span)
+
+pub data Chore {
+  name: Text,
+  minutes: Length,
+  timing: Timing,
+  skill: Text? = none,        // Anyone can do a chore that needs none.
+  heard_by: List<Size> = [],  // These are positions in the ward's rooms.
+}
+
+pub fn Chore.earliest_start(self) -> Int {
+  match @timing {
+    :fixed(start) => start
+    :window(window) => window.from
+  }
+}
+
+pub fn Chore.latest_start(self) -> Int {
+  match @timing {
+    :fixed(start) => start
+    :window(window) => window.to - @minutes
+  }
+}
+
+pub data Worker {
+  name: Text,
+  skills: List<Text> = [],
+  away: List<Span> = [],  // Breaks, and the parts of the night outside the worker's shift.
+}
+
+pub fn Worker.has_skill_for(self, chore: Chore) -> Bool {
+  skill = chore.skill else return true
+  @skills.has(skill)
+}
+
+pub data Ward {
+  night_minutes: Length,
+  rooms: List<Text>,
+  workers: List<Worker>,
+  chores: List<Chore>,
+}
+
+// When a chore starts, and who does it. A plan is a list of these, in the order of the ward's
+// chores.
+pub data Slot { start: Minute, worker: Size }
