@@ -1,0 +1,1 @@
+# files: legacy/night_rota.py

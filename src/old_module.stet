@@ -1,0 +1,18 @@
+// The hospital's Python module, legacy/night_rota.py. old_module.py answers the port by calling it.
+import glue
+import ./ward { Chore, Slot, Worker }
+
+pub type Decibels = Int where it >= 0
+
+// Sound passes either way between the two places, and is `loss_db` quieter on the other side.
+pub data Link { from: Text, to: Text, loss_db: Decibels }
+pub data Floor { rooms: List<Text>, links: List<Link>, threshold_db: Decibels }
+pub data Noise { places: List<Text>, decibels: Decibels }
+
+pub port OldModule {
+  // Returns, for each noise, the positions in `floor.rooms` of the rooms that hear it.
+  rooms_hearing(floor: Floor, noises: [Noise]) readonly -> List<List<Size>> fails glue.LibraryError
+
+  // Starts everything as early as allowed. Returns none if that leaves a chore with no time.
+  earliest_plan(chores: [Chore], workers: [Worker]) readonly -> List<Slot>? fails glue.LibraryError
+}
