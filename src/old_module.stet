@@ -16,3 +16,16 @@ pub port OldModule {
   // Starts everything as early as allowed. Returns none if that leaves a chore with no time.
   earliest_plan(chores: [Chore], workers: [Worker]) readonly -> List<Slot>? fails glue.LibraryError
 }
+
+// The Python answered, but with something that can't be right.
+pub table WrongAnswer | message: Str {
+  rooms               | "its list of the rooms that hear each chore doesn't fit the ward"
+}
+
+pub fn checked_rooms_hearing(floor: Floor, noises: [Noise]) -> List<List<Size>> {
+  heard_by = OldModule.rooms_hearing(floor, noises)
+  are_known = heard_by.all(rooms => rooms.all(room => room < floor.rooms.size))
+  if heard_by.size != noises.size or not are_known { fail WrongAnswer.rooms }
+
+  heard_by.map(rooms => Set.of(rooms).keys().sorted())
+}

@@ -1,0 +1,122 @@
+// Reads the JSON file that describes a ward. README.md gives its format.
+import json { Json }
+import unicode
+import ./clock { Night, Period, Time }
+import ./old_module { Decibels, Floor, Link, Noise }
+import ./ward { Chore, Length, Timing, Ward, Worker }
+
+type Name = Text where not unicode.trim(it).is_empty(), "can't be blank"
+type Names = List<Name> where not it.is_empty(), "can't be empty"
+
+data WardFile {
+  night: Period,
+  rooms: Names,
+  places: List<Name> = [],
+  links: List<LinkEntry> = [],
+  threshold_db: Decibels = 40,
+  workers: List<WorkerEntry>,
+  chores: List<ChoreEntry>,
+}
+
+data LinkEntry { between: [Name; 2], loss_db: Decibels }
+
+data WorkerEntry { name: Name, skills: List<Text> = [], shift: Period?, breaks: List<Period> = [] }
+
+data ChoreEntry {
+  name: Name,
+  at: Names,
+  decibels: Decibels,
+  minutes: Length,
+  window: Period?,
+  fixed: Time?,
+  skill: Text?,
+}
+
+WardFile is Json
+
+pub data Mistake { message: Text }
+
+fn mistake(message: Text) -> Mistake { Mistake { message } }
+
+pub fn parse(source: [u8]) -> (Night, Ward) {
+  file = json.decode_strict<WardFile>(source) catch e { fail mistake("{e}") }
+  file.check_names()
+
+  night = Night { period: file.night }
+  workers = file.workers.map(entry => entry.worker(night))
+  var chores = file.chores.map(entry => entry.chore(night))
+  for i, rooms in file.rooms_hearing_each_chore() { chores[i].heard_by = rooms }
+
+  (night, Ward { night_minutes: file.night.minutes(), rooms: file.rooms, workers, chores })
+}
+
+// A misspelled place would make a chore seem silent, so every name has to be declared, just once.
+fn WardFile.check_names(self) {
+  places = distinct(@rooms + @places, "rooms or places")
+  _ = distinct(@workers.map(worker => worker.name), "workers")
+  _ = distinct(@chores.map(chore => chore.name), "chores")
+
+  for link in @links {
+    if link.between.first_where(place => not places.has(place)) is some(place) {
+      fail mistake("a link leads to \"{place}\", which isn't in rooms or places")
+    }
+  }
+
+  for chore in @chores {
+    if chore.at.first_where(place => not places.has(place)) is some(place) {
+      fail chore.mistake("is at \"{place}\", which isn't in rooms or places")
+    }
+
+    if chore.skill is some(skill) and not @workers.any(worker => worker.skills.has(skill)) {
+      fail chore.mistake("needs the skill \"{skill}\", which no worker has")
+    }
+  }
+}
+
+// Names that differ only in case or padding count as the same, or one person could be booked twice.
+fn distinct(names: [Name], kind: Str) -> Set<Text> {
+  var keys = Set<Text>(), spellings = Set<Text>()
+  for name in names {
+    if not keys.add(unicode.name_key(name)) { fail mistake("two {kind} are named \"{name}\"") }
+    spellings.add(name)
+  }
+
+  spellings
+}
+
+fn WardFile.rooms_hearing_each_chore(self) -> List<List<Size>> {
+  links =
+    @links.map(link => Link { from: link.between[0], to: link.between[1], loss_db: link.loss_db })
+  floor = Floor { rooms: @rooms, links, threshold_db: @threshold_db }
+  noises = @chores.map(chore => Noise { places: chore.at, decibels: chore.decibels })
+  old_module.checked_rooms_hearing(floor, noises)
+}
+
+fn WorkerEntry.worker(self, night: Night) -> Worker {
+  var away = @breaks.flat_map(period => night.covered_by(period))
+  if @shift is some(shift) { away += night.covered_by(shift.rest_of_day()) }
+  Worker { name: @name, skills: @skills, away }
+}
+
+fn ChoreEntry.chore(self, night: Night) -> Chore {
+  Chore { name: @name, minutes: @minutes, timing: @timing(night), skill: @skill }
+}
+
+fn ChoreEntry.timing(self, night: Night) -> Timing {
+  match (@fixed, @window) {
+    (some(start), none) => {
+      span = night.span(start, @minutes)
+        else fail @mistake("is fixed at {start}, so it isn't within the night, {night.period}")
+      :fixed(span.from)
+    }
+    (none, some(window)) => {
+      span = night.span(window.from, window.minutes())
+        else fail @mistake("has the window {window}, which isn't within the night, {night.period}")
+      if span.minutes() < @minutes { fail @mistake("takes longer than its window, {window}") }
+      :window(span)
+    }
+    else => fail @mistake("needs either a window or a fixed time, and not both")
+  }
+}
+
+fn ChoreEntry.mistake(self, complaint: Str) -> Mistake { mistake("chore \"{@name}\" {complaint}") }

@@ -1,0 +1,101 @@
+import ./old_module { OldModule, WrongAnswer }
+import ./ward { Span }
+
+const sample = """
+  \{
+    "night": "22:00-06:00",
+    "rooms": ["A", "B"],
+    "places": ["Hall"],
+    "links": [\{"between": ["Hall", "B"], "loss_db": 20}],
+    "workers": [
+      \{"name": "Ana", "skills": ["linen"]},
+      \{"name": "Ben", "shift": "20:00-04:00", "breaks": ["00:00-00:30"]}
+    ],
+    "chores": [
+      \{"name": "Linen", "at": ["Hall"], "decibels": 60, "minutes": 15, "window": "23:00-01:00"},
+      \{"name": "Drip", "at": ["A"], "decibels": 45, "minutes": 5, "fixed": "02:00", "skill": "linen"}
+    ]
+  }
+  """
+
+test "a file becomes a ward, with the rooms that Python says hear each chore" {
+  (night, ward) = parse(sample)
+  expect "{night.period}" == "22:00-06:00"
+  expect ward == Ward {
+    night_minutes: 480,
+    rooms: ["A", "B"],
+    workers: [
+      Worker { name: "Ana", skills: ["linen"] },
+      Worker { name: "Ben", away: [Span { from: 120, to: 150 }, Span { from: 360, to: 480 }] },
+    ],
+    chores: [
+      Chore {
+        name: "Linen",
+        minutes: 15,
+        timing: :window(Span { from: 60, to: 180 }),
+        heard_by: [1],
+      },
+      Chore { name: "Drip", minutes: 5, timing: :fixed(240), skill: "linen", heard_by: [0] },
+    ],
+  }
+}
+
+test "a higher threshold hides quieter chores" {
+  (_, ward) = parse(sample.replace(`"rooms"`, `"threshold_db": 41, "rooms"`))
+  expect ward.chores.map(chore => chore.heard_by) == [[], [0]]
+}
+
+// Returns what's said about the sample after an edit.
+fn complaint(original: Str, replacement: Str) -> Text {
+  _ = parse(sample.replace(original, replacement)) catch Mistake(e) { return e.message }
+  "nothing"
+}
+
+test "a misspelled or repeated name is refused" {
+  expect complaint(`"at": ["Hall"]`, `"at": ["Hal"]`)
+    == `chore "Linen" is at "Hal", which isn't in rooms or places`
+  expect complaint(`["Hall", "B"]`, `["Hall", "C"]`)
+    == `a link leads to "C", which isn't in rooms or places`
+  expect complaint(`["linen"]`, `["Linen"]`)
+    == `chore "Drip" needs the skill "linen", which no worker has`
+  expect complaint(`"Ben"`, `"ana "`) == `two workers are named "ana "`
+  expect complaint(`"Drip"`, `"Linen"`) == `two chores are named "Linen"`
+  expect complaint(`"places": ["Hall"`, `"places": ["A"`) == `two rooms or places are named "A"`
+  expect complaint(`"breaks"`, `"brakes"`)
+    == `"workers[1]": line 8: the name at column 45 isn't allowed here`
+}
+
+test "a chore that can't be done within its window and the night is refused" {
+  expect complaint("23:00-01:00", "23:00-23:15") == "nothing"
+  expect complaint("23:00-01:00", "23:00-23:14")
+    == `chore "Linen" takes longer than its window, 23:00-23:14`
+  expect complaint("23:00-01:00", "01:00-23:00")
+    == `chore "Linen" has the window 01:00-23:00, which isn't within the night, 22:00-06:00`
+  expect complaint("02:00", "05:56")
+    == `chore "Drip" is fixed at 05:56, so it isn't within the night, 22:00-06:00`
+}
+
+test "a chore has a window or a fixed time" {
+  expect complaint(`"fixed": "02:00",`, each("", `"fixed": "02:00", "window": "01:00-03:00",`))
+    == `chore "Drip" needs either a window or a fixed time, and not both`
+}
+
+test "a value that's out of range is named" {
+  expect complaint(`"minutes": 5`, `"minutes": 0`) == `"chores[1].minutes": must be 1 to 1439`
+  expect complaint("02:00", "2am") == `"chores[1].fixed": must be a time such as 02:30`
+  expect complaint(`["A", "B"]`, "[]") == `"rooms": can't be empty`
+  expect complaint(`"Ben"`, `" "`) == `"workers[1].name": can't be blank`
+}
+
+test "an answer from Python that doesn't fit the ward is refused" {
+  answer: List<List<Size>> = each([[0]], [[0], [2]])
+  OldModule.rooms_hearing.answer_next(answer)
+  expect parse(sample) fails WrongAnswer.rooms
+}
+
+test "a damaged file is read or refused, with no panic" (position: u16, new_byte: u8?) {
+  var source = copy sample.bytes
+  index = Int(position) % source.size
+  if new_byte is some(byte) { source[index] = byte } else { source.truncate(index) }
+  _ = parse(source) catch Mistake(_) { return }
+}
