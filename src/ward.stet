@@ -11,6 +11,8 @@ pub data Span { from: Minute, to: Minute } where from <= to
 
 pub fn Span.minutes(self) -> Int { @to - @from }
 
+pub fn Span.overlaps(self, other: Span) -> Bool { @from < other.to and other.from < @to }
+
 pub type Timing = fixed(start: Minute) | window(Span)
 
 pub data Chore {
@@ -34,6 +36,8 @@ pub fn Chore.latest_start(self) -> Int {
     :window(window) => window.to - @minutes
   }
 }
+
+pub fn Chore.span_from(self, start: Minute) -> Span { Span { from: start, to: start + @minutes } }
 
 pub data Worker {
   name: Text,

@@ -1,0 +1,68 @@
+// A plan that's being worked on. Chores can be lifted out of it and put back elsewhere.
+import ./diary { Diary, Gaps }
+import ./ward { Slot, Span, Ward }
+
+pub type Draft {
+  ward: read Ward,
+  pub readonly slots: List<Slot?>,
+  pub readonly busy: List<Diary>,   // One for each worker.
+  pub readonly noise: List<Diary>,  // One for each room.
+  pub readonly quiet: List<Gaps>,   // The gaps in each room's noise.
+}
+
+pub fn Draft.new(ward: Ward, slots: [Slot?]) -> Draft {
+  empty = Diary.new(ward.night_minutes)
+  var draft = Draft {
+    ward,
+    slots: List.filled(slots.size, none),
+    busy: List.filled(ward.workers.size, empty),
+    noise: List.filled(ward.rooms.size, empty),
+    quiet: List.filled(ward.rooms.size, empty.gaps()),
+  }
+
+  for i, worker in ward.workers {
+    for span in worker.away { draft.busy[i].add(span) }
+  }
+
+  for chore, slot in slots {
+    if slot is some(chosen) { draft.place(chore, chosen) }
+  }
+
+  draft
+}
+
+pub fn Draft.place(edit self, chore: Size, slot: Slot) {
+  require @slots[chore] is none
+
+  span = @ward.chores[chore].span_from(slot.start)
+  @slots[chore] = slot
+  @busy[slot.worker].add(span)
+  for room in @ward.chores[chore].heard_by {
+    @noise[room].add(span)
+    @quiet[room] = @noise[room].gaps()
+  }
+}
+
+// Takes the chore out of the plan, if it's in it.
+pub fn Draft.lift(edit self, chore: Size) {
+  slot = @slots[chore].take() else return
+  span = @ward.chores[chore].span_from(slot.start)
+  @busy[slot.worker].remove(span)
+  for room in @ward.chores[chore].heard_by {
+    @noise[room].remove(span)
+    @quiet[room] = @noise[room].gaps()
+  }
+}
+
+// Visits each stretch of the chore's window in which a worker with the skill has time to do it.
+pub fn Draft.each_opening(self, chore: Size, visit: fn(Size, Span)) {
+  wanted = @ward.chores[chore]
+  for i, worker in @ward.workers {
+    if not worker.has_skill_for(wanted) { continue }
+    @busy[i].each_gap(gap => {
+      from = max(gap.from, wanted.earliest_start())
+      to = min(gap.to, wanted.latest_start() + wanted.minutes)
+      if to - from >= wanted.minutes { visit(i, Span { from, to }) }
+    })
+  }
+}

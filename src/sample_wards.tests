@@ -1,0 +1,48 @@
+// Makes wards for tests.
+import random { Rng }
+import ./ward { Chore, Length, Span, Timing, Ward, Worker }
+
+pub data Shape {
+  night_minutes: Length,
+  longest_chore: Int,
+  rooms: Size,
+  workers: Size,
+  chores: Size,
+}
+
+// This is small enough to try every plan.
+pub const tiny = Shape { night_minutes: 16, longest_chore: 3, rooms: 3, workers: 2, chores: 4 }
+pub const usual = Shape { night_minutes: 480, longest_chore: 20, rooms: 12, workers: 4, chores: 40 }
+
+// Some of these wards have no valid plan.
+pub fn random_ward(seed: Int, shape: Shape) -> Ward {
+  var rng = random.new(seed), workers = List<Worker>(), chores = List<Chore>()
+  for i in 0..shape.workers {
+    from = rng.below(shape.night_minutes - shape.longest_chore)
+    away = Span { from, to: from + rng.between(1, shape.longest_chore) }
+    workers.push(Worker { name: "Worker {i}", skills: ["skill {i % 2}"], away: [away] })
+  }
+
+  for i in 0..shape.chores {
+    minutes = rng.between(1, shape.longest_chore)
+    first_room = rng.below(shape.rooms)
+    last_room = min(first_room + rng.below(5), shape.rooms)
+    chores.push(Chore {
+      name: "Chore {i}",
+      minutes,
+      timing: random_timing(edit rng, minutes, shape.night_minutes),
+      skill: if rng.chance(0.5) { "skill {rng.below(2)}" } else { none },
+      heard_by: List.filled_by(last_room - first_room, n => first_room + n),
+    })
+  }
+
+  rooms = List.filled_by(shape.rooms, i => "Room {i}")
+  Ward { night_minutes: shape.night_minutes, rooms, workers, chores }
+}
+
+fn random_timing(edit rng: Rng, minutes: Int, night_minutes: Int) -> Timing {
+  if rng.chance(0.1) { return :fixed(rng.between(0, night_minutes - minutes)) }
+  length = rng.between(max(minutes, night_minutes / 5), night_minutes)
+  from = rng.between(0, night_minutes - length)
+  :window(Span { from, to: from + length })
+}
