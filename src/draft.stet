@@ -3,7 +3,7 @@ import ./diary { Diary, Gaps }
 import ./ward { Slot, Span, Ward }
 
 pub type Draft {
-  ward: read Ward,
+  pub readonly ward: read Ward,
   pub readonly slots: List<Slot?>,
   pub readonly busy: List<Diary>,   // One for each worker.
   pub readonly noise: List<Diary>,  // One for each room.

@@ -55,7 +55,7 @@ pub data Ward {
   rooms: List<Text>,
   workers: List<Worker>,
   chores: List<Chore>,
-}
+} where not rooms.is_empty()
 
 // When a chore starts, and who does it. A plan is a list of these, in the order of the ward's
 // chores.

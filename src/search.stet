@@ -1,0 +1,166 @@
+// Looks for a plan with long silences, by lifting a few chores at a time and putting each back
+// where it does least harm. Nothing here is proved, so callers check what it proposes.
+import random { Rng }
+import ./draft { Draft }
+import ./placing { Hush }
+import ./ward { Slot, Span, Ward }
+
+// How many times the search starts again, and how many times each attempt may move a chore.
+pub data Effort { attempts: Size, moves: Size }
+
+// On wards of up to 100 chores, more effort than this seldom found a better plan.
+pub fn Effort.for_ward(ward: Ward) -> Effort {
+  Effort { attempts: 8, moves: min(1_500 * ward.chores.size, 100_000) }
+}
+
+// Returns the best plan that was found, which is `start` if none is better. A chore's slot is none
+// if no time was found for it. The same arguments always give the same plan.
+pub fn improve(ward: Ward, start: [Slot?], effort: Effort) -> List<Slot?> {
+  if ward.chores.is_empty() { return [] }
+
+  var best = Found { slots: start, score: Score.of(Draft.new(ward, start)) }
+  for attempt in 0..effort.attempts {
+    var search = Search.new(ward, start, random.stream(0, attempt))
+    search.anneal(effort.moves * 3 / 4)
+    search.polish(effort.moves / 4)
+    if search.best.score < best.score { best = search.best }
+  }
+
+  best.slots
+}
+
+// The lower score is the better plan. The fields count in this order.
+data Score {
+  chores_left_out: Int,
+  lost_minutes: List<Int>,  // The night less each room's longest quiet, worst-off room first.
+  quiet_stretches: Int,     // The fewer there are, the fewer times a room is woken.
+  noisy_minutes: Int,
+}
+
+Score is Ordered
+
+fn Score.of(draft: Draft) -> Score {
+  night = draft.ward.night_minutes
+  Score {
+    chores_left_out: draft.slots.count(slot => slot is none),
+    lost_minutes: draft.quiet.map(gaps => night - gaps.longest.minutes()).sorted_by(lost => -lost),
+    quiet_stretches: draft.quiet.sum(gaps => gaps.count),
+    noisy_minutes: draft.quiet.sum(gaps => night - gaps.total),
+  }
+}
+
+// The score as one number, roughly in minutes, to tell a small setback from a large one. Each room
+// weighs less than those that are worse off, and the worst-off one always has a large share.
+fn Score.in_minutes(self) -> F64 {
+  var total = 0.0, weights = 0.0
+  for rank, minutes in @lost_minutes {
+    weight = 1.0 / F64(rank + 1)
+    total += weight * F64(minutes)
+    weights += weight
+  }
+
+  F64(@chores_left_out) * 1000.0 + F64(@lost_minutes[0]) / 2.0 + total / weights
+}
+
+data Found { slots: List<Slot?>, score: Score }
+
+type Search { ward: read Ward, draft: Draft, score: Score, best: Found, rng: Rng }
+
+fn Search.new(ward: Ward, start: [Slot?], take rng: Rng) -> Search {
+  draft = Draft.new(ward, start)
+  score = Score.of(draft)
+  Search { ward, draft, score, best: Found { slots: start, score }, rng }
+}
+
+// Accepts setbacks, but ever smaller ones, to get out of plans that no one change would improve.
+fn Search.anneal(edit self, moves: Int) {
+  var moved = 0
+  while moved < moves {
+    temperature = F64(@ward.night_minutes) / 60.0 * F64(moves - moved) / F64(moves)
+    limit = @score.in_minutes() - temperature * (1.0 - @rng.float()).ln()
+    moved += @try_change(changed => changed.in_minutes() <= limit)
+  }
+}
+
+// Goes back to the best plan so far, and accepts no setback.
+fn Search.polish(edit self, moves: Int) {
+  @draft = Draft.new(@ward, @best.slots)
+  @score = @best.score
+  var moved = 0
+  while moved < moves {
+    limit = copy @score
+    moved += @try_change(changed => changed <= limit)
+  }
+}
+
+// Moves some chores, and moves them back unless the new score is accepted. Returns how many.
+fn Search.try_change(edit self, accepts: fn(Score) -> Bool) -> Int {
+  hush = @choose_hush()
+  chores = @choose_chores(hush)
+  former_slots = chores.map(chore => @draft.slots[chore])
+  for chore in chores { @draft.lift(chore) }
+  for chore in chores {
+    slot = placing.least_harmful_slot(@draft, chore, hush, edit @rng) else continue
+    @draft.place(chore, slot)
+  }
+
+  score = Score.of(@draft)
+  if score < @best.score { @best = Found { slots: @draft.slots, score } }
+  if accepts(score) {
+    @score = score
+  } else {
+    for chore in chores { @draft.lift(chore) }
+    for i, chore in chores { @draft.place(chore, former_slots[i] else continue) }
+  }
+
+  chores.size
+}
+
+// Picks a room, most often a badly-off one, and a stretch a little longer than its longest quiet.
+fn Search.choose_hush(edit self) -> Hush {
+  var room = @rng.below(@ward.rooms.size)
+  for _ in 0..@rng.below(6) {
+    rival = @rng.below(@ward.rooms.size)
+    if @draft.quiet[rival].longest.minutes() < @draft.quiet[room].longest.minutes() { room = rival }
+  }
+
+  night = @ward.night_minutes
+  longest = @draft.quiet[room].longest
+  most_to_add = 1 + @rng.below(1 + night / 8)
+  minutes = min(longest.minutes() + @rng.between(1, most_to_add), night)
+  from = match @rng.below(8) {
+    0 => 0
+    1 => night - minutes
+    2 | 3 => @rng.between(0, night - minutes)
+    4 | 5 => min(longest.from, night - minutes)  // The quiet ends later.
+    else => max(longest.to - minutes, 0)         // The quiet begins earlier.
+  }
+
+  Hush { span: Span { from, to: from + minutes }, room: if @rng.chance(0.8) { room } else { none } }
+}
+
+// Picks chores that break the hush or have no slot. To free some workers, it adds a few that start
+// near one another, and a few from anywhere. They're returned in the order to put them back.
+fn Search.choose_chores(edit self, hush: Hush) -> List<Size> {
+  var chosen = List<Size>(), by_distance = List<(Int, Size)>()
+  time = @rng.between(0, @ward.night_minutes)
+  for i, slot in @draft.slots {
+    if slot is some(placed) and not hush.is_broken_by(@ward.chores[i], placed.start) {
+      by_distance.push(((placed.start - time).abs(), i))
+    } else {
+      chosen.push(i)
+    }
+  }
+
+  chosen = @rng.sample(chosen, 20)
+  by_distance.sort_by_int(((distance, _)) => distance)
+  for (_, i) in by_distance.first_items(@rng.below(8)) { chosen.push(i) }
+  for _ in 0..@rng.between(1, 3) { chosen.push_unique(@rng.below(@ward.chores.size)) }
+
+  @rng.shuffle(edit chosen)
+  if @rng.chance(0.5) {
+    chosen.sort_by(i => @ward.chores[i].latest_start() - @ward.chores[i].earliest_start())
+  }
+
+  chosen
+}

@@ -1,0 +1,85 @@
+import random
+import ./quiet
+import ./rules
+import ./sample_wards { random_ward, tiny }
+import ./ward { Chore, Timing, Worker }
+
+// Tries every plan, and returns the rooms' longest quiets, shortest first, under the best.
+fn best_possible(ward: Ward, edit slots: List<Slot>) -> List<Int>? {
+  if not rules.is_valid(Ward { ..ward, chores: ward.chores[..slots.size] }, slots) { return none }
+  if slots.size == ward.chores.size { return sorted_quiet(ward, slots) }
+
+  var best: List<Int>? = none
+  chore = ward.chores[slots.size]
+  for start in chore.earliest_start()..=chore.latest_start() {
+    for worker in 0..ward.workers.size {
+      slots.push(Slot { start, worker })
+      if best_possible(ward, edit slots) is some(found) and found > (best else []) { best = found }
+      _ = slots.pop()
+    }
+  }
+
+  best
+}
+
+fn sorted_quiet(ward: Ward, slots: [Slot]) -> List<Int> {
+  quiet.longest_in_each_room(ward, slots).map(span => span.minutes()).sorted()
+}
+
+fn found_from_nothing(ward: Ward, effort: Effort) -> List<Int>? {
+  slots = improve(ward, List.filled(ward.chores.size, none), effort).filter_map(slot => slot)
+  if slots.size < ward.chores.size { return none }
+  expect rules.is_valid(ward, slots)
+  sorted_quiet(ward, slots)
+}
+
+test "on tiny wards, the search finds the best plan whenever there's any" {
+  ward = random_ward(each(0..200), tiny)
+  var slots = List<Slot>()
+  expect found_from_nothing(ward, Effort { attempts: 2, moves: 2_000 })
+    == best_possible(ward, edit slots)
+}
+
+// Cuts each worker's whole night into chores, leaving a few minutes spare after each, and gives
+// every chore a window around its place. So a plan exists, but few do.
+fn crowded_ward(seed: Int) -> Ward {
+  var rng = random.new(seed), chores = List<Chore>()
+  for _ in 0..2 {
+    var start = 0
+    while start <= 450 {
+      minutes = rng.between(10, 30)
+      window = Span {
+        from: max(start - rng.below(60), 0),
+        to: min(start + minutes + rng.below(60), 480),
+      }
+
+      timing = if rng.chance(0.1) { Timing.fixed(start) } else { Timing.window(window) }
+      chores.push(Chore { name: "Chore", minutes, timing, heard_by: [rng.below(3)] })
+      start += minutes + rng.below(3)
+    }
+  }
+
+  workers: List<Worker> = [Worker { name: "Ana" }, Worker { name: "Ben" }]
+  Ward { night_minutes: 480, rooms: ["A", "B", "C"], workers, chores }
+}
+
+test "a plan is found when the staff have almost no time to spare" {
+  ward = crowded_ward(each(0..10))
+  expect found_from_nothing(ward, Effort.for_ward(ward)) is not none
+}
+
+test "chores that can't lengthen the quiet any more still share a burst" {
+  window = Timing.window(Span { from: 0, to: 100 })
+  ward = Ward {
+    night_minutes: 480,
+    rooms: ["A"],
+    workers: [Worker { name: "Ana" }, Worker { name: "Ben" }],
+    chores: [
+      Chore { name: "Bins", minutes: 10, timing: window, heard_by: [0] },
+      Chore { name: "Drip", minutes: 10, timing: :fixed(90), heard_by: [0] },
+    ],
+  }
+
+  slots = improve(ward, [none, none], Effort.for_ward(ward))
+  expect slots.filter_map(slot => slot?.start) == [90, 90]
+}
