@@ -20,6 +20,7 @@ pub port OldModule {
 // The Python answered, but with something that can't be right.
 pub table WrongAnswer | message: Str {
   rooms               | "its list of the rooms that hear each chore doesn't fit the ward"
+  plan                | "its plan breaks a rule"
 }
 
 pub fn checked_rooms_hearing(floor: Floor, noises: [Noise]) -> List<List<Size>> {

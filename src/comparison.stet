@@ -1,0 +1,90 @@
+// The new plan beside the old one. Neither Python nor the search is proved, so their plans are
+// checked here, and the claims say that no Comparison can skip those checks.
+import ./old_module { OldModule, WrongAnswer }
+import ./quiet
+import ./rules
+import ./search { Effort }
+import ./ward { Slot, Span, Ward }
+
+// `quiet` has each room's longest quiet stretch.
+pub data Plan { slots: List<Slot>, quiet: List<Span> }
+
+pub type Comparison {
+  pub readonly ward: Ward,
+  pub readonly old_plan: Plan?,  // This is none if the old module couldn't fit every chore in.
+  pub readonly new_plan: Plan,
+}
+  claim is_sound(@ward, @new_plan)
+  claim if @old_plan is some(old_plan) { is_sound(@ward, old_plan) }
+
+  // No room has less quiet than the worst-off room had under the old plan.
+  claim if @old_plan is some(old_plan) {
+    every now in @new_plan.quiet {
+      any earlier in old_plan.quiet { earlier.to - earlier.from <= now.to - now.from }
+    }
+  }
+
+spec fn is_sound(ward: Ward, plan: Plan) -> Bool {
+  rules.keeps_rules(ward, plan.slots)
+    and plan.quiet.size == ward.rooms.size
+    and every room in 0..plan.quiet.size {
+      quiet.is_longest_quiet(ward, plan.slots, room, plan.quiet[room])
+    }
+}
+
+fn Plan.checked(ward: Ward, slots: [Slot]) -> Plan? {
+  claim (result is not none) == rules.keeps_rules(ward, slots)
+  claim if result is some(plan) { plan.slots == slots and is_sound(ward, plan) }
+
+  if not rules.is_valid(ward, slots) { return none }
+  Plan { slots, quiet: quiet.longest_in_each_room(ward, slots) }
+}
+
+// The longest quiet of the worst-off room.
+pub fn Plan.least_quiet(self) -> Int {
+  claim every stretch in @quiet { result <= stretch.minutes() }
+  claim any stretch in @quiet { result == stretch.minutes() }
+
+  (@quiet.min_by(stretch => stretch.minutes()) else panic("a ward has a room")).minutes()
+}
+
+// No plan was found that has every chore. These are the ones that the best attempt left out.
+pub data NoTimetable { left_out: List<Text> }
+
+pub fn Comparison.for_ward(ward: Ward, effort: Effort) -> Comparison {
+  claim if succeeds { result.ward == ward }
+
+  old_slots = OldModule.earliest_plan(ward.chores, ward.workers)
+  var old_plan: Plan? = none, start: List<Slot?> = List.filled(ward.chores.size, none)
+  if old_slots is some(slots) {
+    old_plan = Plan.checked(ward, slots) else fail WrongAnswer.plan
+    start = slots.map(slot => some(slot))
+  }
+
+  found = search.improve(ward, start, effort)
+  if found.has(none) { fail NoTimetable { left_out: names_left_out(ward, found) } }
+  Comparison.of(ward, old_plan, found.filter_map(slot => slot))
+}
+
+fn names_left_out(ward: Ward, slots: [Slot?]) -> List<Text> {
+  var names = List<Text>()
+  for i, slot in slots {
+    if slot is none { names.push(ward.chores[i].name) }
+  }
+
+  names
+}
+
+// The old plan stays if the proposed one would leave the worst-off room with less.
+fn Comparison.of(ward: Ward, old_plan: Plan?, proposed: [Slot]) -> Comparison {
+  proved require if old_plan is some(plan) { is_sound(ward, plan) }
+  claim result.ward == ward and result.old_plan == old_plan
+
+  new_plan =
+    Plan.checked(ward, proposed) else panic("the search proposed a plan that breaks a rule")
+  if old_plan is some(plan) and new_plan.least_quiet() < plan.least_quiet() {
+    return Comparison { ward, old_plan, new_plan: plan }
+  }
+
+  Comparison { ward, old_plan, new_plan }
+}

@@ -1,0 +1,94 @@
+import ./sample_wards { random_ward, usual }
+import ./ward { Chore, Length, Minute, Worker }
+
+const quick = Effort { attempts: 1, moves: 1_000 }
+
+fn chore(name: Text, minutes: Length, from: Minute, to: Minute) -> Chore {
+  Chore { name, minutes, timing: :window(Span { from, to }), heard_by: [0] }
+}
+
+fn one_room(chores: List<Chore>) -> Ward {
+  Ward { night_minutes: 100, rooms: ["A"], workers: [Worker { name: "Ana" }], chores }
+}
+
+fn bins_and_linen() -> Ward {
+  one_room([chore("Bins", 10, 30, 100), chore("Linen", 10, 60, 100)])
+}
+
+test "chores are put off to a burst at the end of the night" {
+  comparison = Comparison.for_ward(bins_and_linen(), quick)
+  expect comparison.old_plan?.least_quiet() == 30
+  expect comparison.new_plan.quiet == [Span { from: 0, to: 80 }]
+}
+
+test "the old plan stays if the proposed one is worse" {
+  ward = bins_and_linen()
+  old_plan = Plan.checked(ward, [Slot { start: 80, worker: 0 }, Slot { start: 90, worker: 0 }])
+  proposed = [Slot { start: 79, worker: 0 }, Slot { start: 90, worker: 0 }]
+  expect Comparison.of(ward, old_plan, proposed).new_plan == old_plan
+}
+
+test "a plan from Python that breaks a rule is refused" {
+  slots: List<Slot> = [Slot { start: 60, worker: 0 }, Slot { start: 60, worker: 0 }]
+  OldModule.earliest_plan.answer_next(slots)
+  expect Comparison.for_ward(bins_and_linen(), quick) fails WrongAnswer.plan
+}
+
+test "a timetable is found even if starting early leaves a chore with no time" {
+  ward = one_room([chore("Floor", 18, 0, 37), chore("Bins", 5, 15, 23)])
+  comparison = Comparison.for_ward(ward, quick)
+  expect comparison.old_plan is none
+  expect comparison.new_plan.slots.map(slot => slot.start) == [0, 18]
+}
+
+test "when there's too much to do, a chore that doesn't fit is named" {
+  ward = one_room([chore("Floor", 20, 0, 25), chore("Bins", 5, 0, 12), chore("Linen", 5, 5, 15)])
+  expect Comparison.for_ward(ward, quick) fails NoTimetable { left_out: ["Floor"] }
+}
+
+test "a night with no chores is quiet throughout" {
+  expect Comparison.for_ward(one_room([]), quick).new_plan.least_quiet() == 100
+}
+
+// This is the spec, checked minute by minute without the program's own helpers.
+test "every promise holds on a ward of the usual size" (seed: Int) {
+  ward = random_ward(seed, usual)
+  comparison = Comparison.for_ward(ward, quick) catch NoTimetable(_) {
+    expect OldModule.earliest_plan(ward.chores, ward.workers) is none
+    return
+  }
+
+  slots = comparison.new_plan.slots
+  expect slots.size == ward.chores.size
+  var taken = Set<(Int, Int)>()
+  for i, job in ward.chores {
+    Slot { start, worker } = slots[i]
+    match job.timing {
+      :fixed(time) => expect start == time
+      :window(window) => expect window.from <= start and start + job.minutes <= window.to
+    }
+
+    if job.skill is some(skill) { expect ward.workers[worker].skills.has(skill) }
+    for minute in start..start + job.minutes {
+      expect taken.add((worker, minute))
+      expect not ward.workers[worker].away.any(away => away.from <= minute < away.to)
+    }
+  }
+
+  expect comparison.new_plan.quiet.map(span => span.to - span.from) == longest_silences(ward, slots)
+  old_slots = OldModule.earliest_plan(ward.chores, ward.workers) else return
+  expect comparison.old_plan?.slots == old_slots
+  expect longest_silences(ward, slots).sorted() >= longest_silences(ward, old_slots).sorted()
+}
+
+fn longest_silences(ward: Ward, slots: [Slot]) -> List<Int> {
+  List.filled_by(ward.rooms.size, room => {
+    var night = List.filled(ward.night_minutes, u8('.'))
+    for i, job in ward.chores {
+      if not job.heard_by.has(room) { continue }
+      for minute in 0..job.minutes { night[slots[i].start + minute] = '#' }
+    }
+
+    night.split('#').map(silence => Int(silence.size)).max() else 0
+  })
+}
