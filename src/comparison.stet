@@ -51,6 +51,13 @@ pub fn Plan.least_quiet(self) -> Int {
 // No plan was found that has every chore. These are the ones that the best attempt left out.
 pub data NoTimetable { left_out: List<Text> }
 
+pub NoTimetable is Shown {
+  fn text(self) -> Text {
+    names = @left_out.map(name => "\"{name}\"").join(", ")
+    "no timetable was found with every chore in it: the best attempt had no worker free for {names}"
+  }
+}
+
 pub fn Comparison.for_ward(ward: Ward, effort: Effort) -> Comparison {
   claim if succeeds { result.ward == ward }
 

@@ -1,2 +1,49 @@
-// Longer Quiet on the Ward. The command comes once there's a plan to print.
-fn main() {}
+// quiet-ward WARD
+//
+// Prints a night timetable that gathers a ward's noisy chores into bursts.
+import cli
+import glue
+import io
+import system
+import ./comparison { Comparison, NoTimetable }
+import ./old_module { WrongAnswer }
+import ./report { report }
+import ./search { Effort }
+import ./ward_file { Mistake }
+
+// Gathers a ward's noisy night chores into bursts. WARD is a JSON file, or - for standard input.
+data Options { ward: cli.FileOrDash }
+
+Options is cli.Cli { ward as "WARD" }
+
+table Exit          | code: u8 {
+  no_timetable      | 1
+  bad_input         | 2
+  output_lost       | 3
+  old_module_failed | 4
+}
+
+fn stop(exit: Exit, message: Str) -> u8 {
+  io.report(exit.code, "quiet-ward: {system.unquoted_line(message)}")
+}
+
+fn plan_night(options: Options) -> Text {
+  (night, ward) = ward_file.parse(io.reader_or_stdin(options.ward.path()).read_all())
+  report(night, Comparison.for_ward(ward, Effort.for_ward(ward)))
+}
+
+fn main() -> u8 {
+  options = cli.read<Options>("quiet-ward") catch e { return cli.report(e) }
+  text = plan_night(options) catch e {
+    return match e {
+      io.Error(failure) => stop(:bad_input, "{failure}")
+      Mistake(mistake) => stop(:bad_input, mistake.message)
+      NoTimetable(failure) => stop(:no_timetable, "{failure}")
+      WrongAnswer(answer) => stop(:old_module_failed, "the old module is wrong: {answer.message}")
+      glue.LibraryError(failure) => stop(:old_module_failed, "the old module failed: {failure}")
+    }
+  }
+
+  io.write_stdout(text) catch e { return stop(:output_lost, "the output is incomplete: {e}") }
+  0
+}

@@ -1,0 +1,90 @@
+// Lays out the timetable, and each room's longest quiet under both plans.
+import unicode
+import ./clock { Night }
+import ./comparison { Comparison }
+import ./ward { Slot, Span }
+
+pub fn report(night: Night, comparison: Comparison) -> Text {
+  [
+    "Timetable for the night, {night.period}\n",
+    timetable(night, comparison),
+    "Longest unbroken quiet\n",
+    quiet_table(night, comparison),
+    verdict(comparison),
+  ].join("\n")
+}
+
+// Returns the chores' positions, in the order in which they start.
+fn running_order(slots: [Slot]) -> List<Int> {
+  claim is_permutation(result, range_list(0, slots.size))
+
+  List.filled_by(slots.size, i => i).sorted_by(i => (slots[i].start, slots[i].worker))
+}
+
+// A blank line separates the bursts. Within one, some chore is always going on.
+fn timetable(night: Night, comparison: Comparison) -> Text {
+  ward = comparison.ward
+  if ward.chores.is_empty() { return "There are no chores.\n" }
+
+  var rows: List<List<Text>> = [["Time", "Chore", "Worker", "Old start", "Heard in"]]
+  var burst_end: Int? = none
+  for i in running_order(comparison.new_plan.slots) {
+    chore = ward.chores[i]
+    slot = comparison.new_plan.slots[i]
+    span = chore.span_from(slot.start)
+    if burst_end is some(end) and end < span.from { rows.push([]) }
+    burst_end = max(burst_end else span.to, span.to)
+
+    rows.push([
+      clock_times(night, span),
+      if chore.timing is :fixed(_) { "{chore.name} (fixed)" } else { chore.name },
+      ward.workers[slot.worker].name,
+      if comparison.old_plan is some(plan) { "{night.time_at(plan.slots[i].start)}" } else { "-" },
+      if chore.heard_by.is_empty() {
+        "-"
+      } else {
+        chore.heard_by.map(room => ward.rooms[room]).join(", ")
+      },
+    ])
+  }
+
+  unicode.format_table(rows, [])
+}
+
+fn quiet_table(night: Night, comparison: Comparison) -> Text {
+  var rows: List<List<Text>> = [["Room", "Old plan", "", "New plan", "", "Change"]]
+  for room, name in comparison.ward.rooms {
+    now = comparison.new_plan.quiet[room]
+    earlier = comparison.old_plan.map(plan => plan.quiet[room])
+    rows.push([
+      name,
+      earlier.map(span => duration(span.minutes())) else "-",
+      earlier.map(span => clock_times(night, span)) else "",
+      duration(now.minutes()),
+      clock_times(night, now),
+      earlier.map(span => change(now.minutes() - span.minutes())) else "-",
+    ])
+  }
+
+  unicode.format_table(rows, [:left, :right, :left, :right, :left, :right])
+}
+
+fn verdict(comparison: Comparison) -> Text {
+  opening =
+    "The worst-off room gets {duration(comparison.new_plan.least_quiet())} of unbroken quiet"
+  old_plan =
+    comparison.old_plan else return "{opening}. The old module couldn't fit every chore in.\n"
+  "{opening}, against {duration(old_plan.least_quiet())} under the old plan.\n"
+}
+
+fn clock_times(night: Night, span: Span) -> Text {
+  if span.minutes() == 0 { "" } else { "{night.time_at(span.from)}-{night.time_at(span.to)}" }
+}
+
+fn duration(minutes: Int) -> Text { "{minutes / 60}h {(minutes % 60).zero_pad(2)}m" }
+
+fn change(minutes: Int) -> Text {
+  if minutes == 0 { return "none" }
+  sign = if minutes > 0 { "+" } else { "-" }
+  "{sign}{duration(minutes.abs())}"
+}
