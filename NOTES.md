@@ -13,3 +13,17 @@
 4. Nobody is given a chore that they lack the skill for, or while they're off duty or on a break.
 5. The worst-off room's longest quiet is never shorter than the worst-off room's under the old plan.
 6. The quiet that's reported for a room is real: it hears no chore then, and has no longer stretch.
+
+## Other rules
+- Of two plans, the better gives more quiet to the worst-off room, then to the next worst, and so on. A tie goes to the plan that breaks the rooms' nights into fewer pieces, and then to the one with fewer noisy minutes.
+- The same file always gives the same timetable.
+- Exit code 1 means that the search found no timetable, and not that none can exist.
+- A chore takes one worker, with no interruption and no walking time. It's heard from all of its places for its whole length.
+- Each chore is heard on its own: two that are below the threshold don't add up to one above it.
+- A fixed chore keeps its time, but may go to a different worker than under the old plan.
+- If a room has several longest stretches, the earliest is shown.
+- Times are whole minutes, and a night is shorter than 24 hours. There are no dates, so a night on which the clocks change is treated like any other.
+- A shift or a break may reach outside the night, and that part is ignored. A period whose ends are equal is refused.
+- A file is refused if it has an unknown field, names a place that it doesn't declare, or needs a skill that no worker has.
+- Two workers, two chores, or two rooms or places can't share a name, even in different case.
+- The stand-in old module books fixed chores first, and then the others in order of their latest start, each with whichever worker can begin soonest.
