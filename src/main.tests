@@ -1,6 +1,7 @@
 // These tests run the real main, and the real Python, on a simulated machine.
 import server/scenarios { CommandResult, run_command }
-import ./old_module { OldModule }
+import ./old_module { Floor, Noise, OldModule }
+import ./ward { Chore, Slot, Worker }
 
 const small_ward: [u8] = embed "../examples/small.json"
 const small_report: [u8] = embed "../examples/small.txt"
@@ -83,6 +84,23 @@ test "a missing or mistaken file exits with 2" with scenarios {
 test "nothing is printed if the old module gives a wrong answer" with scenarios {
   OldModule.earliest_plan.answer_next(some([]))
   stderr = "quiet-ward: the old module is wrong: its plan breaks a rule\n"
+  with_tool(() => {
+    expect run_command("small.json") == CommandResult { exit_code: 4, stderr }
+  })
+}
+
+type BrokenModule {}
+
+BrokenModule is OldModule {
+  fn rooms_hearing(self, _floor: Floor, _noises: [Noise]) -> List<List<Size>> {
+    fail glue.LibraryError { message: "KeyError" }
+  }
+
+  fn earliest_plan(self, _chores: [Chore], _workers: [Worker]) -> List<Slot>? { none }
+}
+
+test "an exception in Python is reported" with scenarios, OldModule = BrokenModule {} {
+  stderr = "quiet-ward: the old module failed: KeyError\n"
   with_tool(() => {
     expect run_command("small.json") == CommandResult { exit_code: 4, stderr }
   })

@@ -40,6 +40,17 @@ test "on tiny wards, the search finds the best plan whenever there's any" {
     == best_possible(ward, edit slots)
 }
 
+test "most of those tiny wards have a plan, and some don't" {
+  var with_a_plan = 0
+  for seed in 0..200 {
+    if found_from_nothing(random_ward(seed, tiny), Effort { attempts: 1, moves: 200 }) is not none {
+      with_a_plan += 1
+    }
+  }
+
+  expect 150 <= with_a_plan < 200
+}
+
 // Cuts each worker's whole night into chores, leaving a few minutes spare after each, and gives
 // every chore a window around its place. So a plan exists, but few do.
 fn crowded_ward(seed: Int) -> Ward {
