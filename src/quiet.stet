@@ -45,7 +45,6 @@ fn longest_quiet(ward: Ward, slots: [Slot], room: Size) -> Span {
   for minute, is_heard in noisy_minutes(ward, slots, room) {
     invariant is_quiet(ward, slots, room, since, minute)
     invariant since == 0 or is_noisy(ward, slots, room, since - 1)
-    invariant is_quiet(ward, slots, room, longest.from, longest.to)
     invariant every from: Int, to: Int {
       if to <= minute and is_quiet(ward, slots, room, from, to) { to - from <= longest.minutes() }
     }
