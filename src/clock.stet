@@ -40,13 +40,31 @@ pub Period is Shown, FromText {
   }
 }
 
-pub fn Period.minutes(self) -> Length { @from.minutes_until(@to) }
+// Whether the clock is within the period at `time`, which is in minutes since midnight.
+pub spec fn Period.includes(self, time: Int) -> Bool {
+  from = @from.since_midnight
+  to = @to.since_midnight
+  if from < to { from <= time < to } else { from <= time or time < to }
+}
+
+pub fn Period.minutes(self) -> Length {
+  claim (@from.since_midnight + result) % (24 * 60) == @to.since_midnight
+
+  @from.minutes_until(@to)
+}
 
 pub fn Period.rest_of_day(self) -> Period { Period { from: @to, to: @from } }
 
 pub data Night { period: Period }
 
-pub fn Night.time_at(self, minute: Int) -> Time {
+// What the clock shows at a minute of the night, in minutes since midnight.
+pub spec fn Night.clock_at(self, minute: Int) -> Int {
+  (@period.from.since_midnight + minute) % (24 * 60)
+}
+
+pub fn Night.time_at(self, minute: Minute) -> Time {
+  claim result.since_midnight == @clock_at(minute)
+
   Time { since_midnight: (@period.from.since_midnight + minute).floor_mod(minutes_per_day) }
 }
 
@@ -56,12 +74,21 @@ pub fn Night.span(self, start: Time, minutes: Length) -> Span? {
     @time_at(span.from) == start and span.minutes() == minutes and span.to <= @period.minutes()
   }
 
+  claim every first in 0..=@period.minutes() - minutes {
+    if @clock_at(first) == start.since_midnight { result is not none }
+  }
+
   from = @period.from.minutes_until(start)
   if from + minutes > @period.minutes() { none } else { Span { from, to: from + minutes } }
 }
 
 // Returns the parts of the night that a daily period covers. It may cover both ends of the night.
 pub fn Night.covered_by(self, period: Period) -> List<Span> {
+  claim every span in result { span.from < span.to <= @period.minutes() }
+  claim every minute in 0..@period.minutes() {
+    period.includes(@clock_at(minute)) == any span in result { span.from <= minute < span.to }
+  }
+
   next_start = @period.from.minutes_until(period.from)
   [next_start - minutes_per_day, next_start].filter_map(start => {
     from = max(start, 0)

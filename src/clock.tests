@@ -6,6 +6,20 @@ test "a period reads back as it's printed" (original: Period) {
   expect Period.read("{original}") == original
 }
 
+test "any four digits are read as the time that they show and printed back, or else refused" {
+  for hour in 0..100 {
+    for minute in 0..100 {
+      text = "{hour / 10}{hour % 10}:{minute / 10}{minute % 10}"
+      if hour < 24 and minute < 60 {
+        expect time(text).since_midnight == 60 * hour + minute
+        expect "{time(text)}" == text
+      } else {
+        expect Time.read(text) is none
+      }
+    }
+  }
+}
+
 test "the hour may have one digit, and the dash may have spaces" {
   expect "{period("23:30 - 1:05")}" == "23:30-01:05"
 }
