@@ -16,7 +16,7 @@ pub spec fn keeps_rules(ward: Ward, slots: [Slot]) -> Bool {
     }
 }
 
-spec fn is_on_time(chore: Chore, start: Int) -> Bool {
+pub spec fn is_on_time(chore: Chore, start: Int) -> Bool {
   match chore.timing {
     :fixed(time) => start == time
     :window(window) => window.from <= start and start + chore.minutes <= window.to

@@ -3,7 +3,8 @@ import json { Json }
 import unicode
 import ./clock { Night, Period, Time }
 import ./old_module { Decibels, Floor, Link, Noise }
-import ./ward { Chore, Length, Timing, Ward, Worker }
+import ./rules
+import ./ward { Chore, Length, Minute, Timing, Ward, Worker }
 
 type Name = Text where not unicode.trim(it).is_empty(), "can't be blank"
 type Names = List<Name> where not it.is_empty(), "can't be empty"
@@ -92,13 +93,57 @@ fn WardFile.rooms_hearing_each_chore(self) -> List<List<Size>> {
   old_module.checked_rooms_hearing(floor, noises)
 }
 
+// The time, in minutes since midnight, is within the worker's shift and in none of their breaks.
+spec fn WorkerEntry.is_on_duty(self, time: Int) -> Bool {
+  (if @shift is some(shift) { shift.includes(time) } else { true })
+    and every period in @breaks { not period.includes(time) }
+}
+
+// The worker has the entry's skills, and is away at just those minutes when it has them off duty.
+spec fn WorkerEntry.describes(self, night: Night, worker: Worker) -> Bool {
+  worker.name == @name
+    and worker.skills == @skills
+    and every away in worker.away { away.from < away.to }
+    and every minute in 0..night.period.minutes() {
+      @is_on_duty(night.clock_at(minute))
+        == every away in worker.away { not (away.from <= minute < away.to) }
+    }
+}
+
 fn WorkerEntry.worker(self, night: Night) -> Worker {
+  claim @describes(night, result)
+
   var away = @breaks.flat_map(period => night.covered_by(period))
   if @shift is some(shift) { away += night.covered_by(shift.rest_of_day()) }
   Worker { name: @name, skills: @skills, away }
 }
 
+// Begun at `start`, the chore is done within the night, and at its fixed time or within its window.
+spec fn ChoreEntry.may_start_at(self, night: Night, start: Int) -> Bool {
+  0 <= start
+    and start + @minutes <= night.period.minutes()
+    and (if @fixed is some(time) { night.clock_at(start) == time.since_midnight } else { true })
+    and if @window is some(window) {
+      every minute in start..start + @minutes { window.includes(night.clock_at(minute)) }
+    } else {
+      true
+    }
+}
+
+// The chore is the entry's, and is on time at just those starts that the entry allows.
+spec fn ChoreEntry.describes(self, night: Night, chore: Chore) -> Bool {
+  chore.name == @name
+    and chore.minutes == @minutes
+    and chore.skill == @skill
+    and (chore.timing is :fixed(_)) == (@fixed is not none)
+    and every start: Minute {
+      rules.is_on_time(chore, start) == @may_start_at(night, start)
+    }
+}
+
 fn ChoreEntry.chore(self, night: Night) -> Chore {
+  claim if succeeds { @describes(night, result) }
+
   Chore { name: @name, minutes: @minutes, timing: @timing(night), skill: @skill }
 }
 

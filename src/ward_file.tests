@@ -40,6 +40,15 @@ test "a file becomes a ward, with the rooms that Python says hear each chore" {
   }
 }
 
+test "a worker keeps every skill and every break, in any order and however they overlap" {
+  ana = `"skills": ["bins", "floors", "linen"], "shift": "23:00-05:00", `
+    + `"breaks": ["03:00-03:15", "23:50-00:10", "00:00-00:30", "12:00-13:00"]`
+  (_, ward) = parse(sample.replace(`"skills": ["linen"]`, ana))
+  expect ward.workers[0].skills == ["bins", "floors", "linen"]
+  expect ward.workers[0].away.map(span => (span.from, span.to)).sorted()
+    == [(0, 60), (110, 130), (120, 150), (300, 315), (420, 480)]
+}
+
 test "a higher threshold hides quieter chores" {
   (_, ward) = parse(sample.replace(`"rooms"`, `"threshold_db": 41, "rooms"`))
   expect ward.chores.map(chore => chore.heard_by) == [[], [0]]
