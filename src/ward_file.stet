@@ -4,7 +4,7 @@ import unicode
 import ./clock { Night, Period, Time }
 import ./old_module { Decibels, Floor, Link, Noise }
 import ./rules
-import ./ward { Chore, Length, Minute, Timing, Ward, Worker }
+import ./ward { Chore, Length, Minute, Slot, Timing, Ward, Worker }
 
 type Name = Text where not unicode.trim(it).is_empty(), "can't be blank"
 type Names = List<Name> where not it.is_empty(), "can't be empty"
@@ -40,6 +40,12 @@ pub data Mistake { message: Text }
 fn mistake(message: Text) -> Mistake { Mistake { message } }
 
 pub fn parse(source: [u8]) -> (Night, Ward) {
+  claim if succeeds {
+    any json.decode_strict<WardFile>(decoded, _, _) returned file {
+      decoded == source and file.describes(result.0, result.1)
+    }
+  }
+
   file = json.decode_strict<WardFile>(source) catch e { fail mistake("{e}") }
   file.check_names()
 
@@ -49,6 +55,30 @@ pub fn parse(source: [u8]) -> (Night, Ward) {
   for i, rooms in file.rooms_hearing_each_chore() { chores[i].heard_by = rooms }
 
   (night, Ward { night_minutes: file.night.minutes(), rooms: file.rooms, workers, chores })
+}
+
+// The ward has the file's night, rooms, workers and chores, with none added or left out.
+spec fn WardFile.describes(self, night: Night, ward: Ward) -> Bool {
+  night.period == @night
+    and ward.night_minutes == @night.minutes()
+    and ward.rooms == @rooms
+    and ward.workers.size == @workers.size
+    and ward.chores.size == @chores.size
+    and every i, entry in @workers { entry.describes(night, ward.workers[i]) }
+    and every i, entry in @chores { entry.describes(night, ward.chores[i]) }
+}
+
+// The harm that a misread file would do. A plan that passes the check has each chore at a time that
+// the file allows, and at every minute of it, the worker has the skill and is on duty by the clock.
+pub proof fn plan_obeys_file(file: WardFile, night: Night, ward: Ward, slots: [Slot], i: Size) {
+  require file.describes(night, ward), rules.keeps_rules(ward, slots), i < file.chores.size
+
+  spec chore = file.chores[i]
+  spec start = slots[i].start
+  spec worker = file.workers[slots[i].worker]
+  claim chore.may_start_at(night, start)
+  claim if chore.skill is some(skill) { worker.skills.has(skill) }
+  claim every minute in start..start + chore.minutes { worker.is_on_duty(night.clock_at(minute)) }
 }
 
 // A misspelled place would make a chore seem silent, so every name has to be declared, just once.
