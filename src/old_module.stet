@@ -24,9 +24,29 @@ pub table WrongAnswer | message: Str {
 }
 
 pub fn checked_rooms_hearing(floor: Floor, noises: [Noise]) -> List<List<Size>> {
+  claim if succeeds { result.size == noises.size }
+  claim if succeeds {
+    every rooms in result {
+      every room in rooms { room < floor.rooms.size }
+    }
+  }
+
+  // The rooms are those that Python named, for this floor and these noises.
+  claim if succeeds {
+    any OldModule.rooms_hearing(asked_floor, asked_noises) returned answer {
+      asked_floor == floor and asked_noises == noises and has_same_rooms(result, answer)
+    }
+  }
+
   heard_by = OldModule.rooms_hearing(floor, noises)
   are_known = heard_by.all(rooms => rooms.all(room => room < floor.rooms.size))
   if heard_by.size != noises.size or not are_known { fail WrongAnswer.rooms }
 
   heard_by.map(rooms => Set.of(rooms).keys().sorted())
+}
+
+spec fn has_same_rooms(a: [List<Size>], b: [List<Size>]) -> Bool {
+  a.size == b.size and every i in 0..a.size {
+    every room: Size { a[i].has(room) == b[i].has(room) }
+  }
 }

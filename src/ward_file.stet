@@ -42,7 +42,12 @@ fn mistake(message: Text) -> Mistake { Mistake { message } }
 pub fn parse(source: [u8]) -> (Night, Ward) {
   claim if succeeds {
     any json.decode_strict<WardFile>(decoded, _, _) returned file {
-      decoded == source and file.describes(result.0, result.1)
+      decoded == source
+        and file.describes(result.0, result.1)
+        and any old_module.checked_rooms_hearing(floor, noises) returned heard_by {
+          file.describes_sound(floor, noises)
+            and result.1.chores.map(chore => chore.heard_by) == heard_by
+        }
     }
   }
 
@@ -113,6 +118,20 @@ fn distinct(names: [Name], kind: Str) -> Set<Text> {
   }
 
   spellings
+}
+
+// The floor plan is the file's, and each noise is a chore's, from all of its places.
+spec fn WardFile.describes_sound(self, floor: Floor, noises: [Noise]) -> Bool {
+  floor.rooms == @rooms
+    and floor.threshold_db == @threshold_db
+    and floor.links.size == @links.size
+    and every i, link in floor.links {
+      [link.from, link.to] == @links[i].between and link.loss_db == @links[i].loss_db
+    }
+    and noises.size == @chores.size
+    and every i, noise in noises {
+      noise.places == @chores[i].at and noise.decibels == @chores[i].decibels
+    }
 }
 
 fn WardFile.rooms_hearing_each_chore(self) -> List<List<Size>> {
