@@ -61,6 +61,16 @@ pub NoTimetable is Shown {
 pub fn Comparison.for_ward(ward: Ward, effort: Effort) -> Comparison {
   claim if succeeds { result.ward == ward }
 
+  // The old plan is Python's for this ward. Without it, the worst-off room is promised nothing.
+  claim if succeeds {
+    any OldModule.earliest_plan(chores, workers) returned answer {
+      chores == ward.chores and workers == ward.workers and result.old_plan?.slots == answer
+    }
+  }
+
+  // A ward that had a timetable under the old module isn't left without one.
+  claim if fails NoTimetable { OldModule.earliest_plan returned none }
+
   old_slots = OldModule.earliest_plan(ward.chores, ward.workers)
   var old_plan: Plan? = none, start: List<Slot?> = List.filled(ward.chores.size, none)
   if old_slots is some(slots) {

@@ -11,6 +11,8 @@ pub type Draft {
 }
 
 pub fn Draft.new(ward: Ward, slots: [Slot?]) -> Draft {
+  claim result.slots == slots
+
   empty = Diary.new(ward.night_minutes)
   var draft = Draft {
     ward,

@@ -1,5 +1,5 @@
 // Looks for a plan with long silences, by lifting a few chores at a time and putting each back
-// where it does least harm. Nothing here is proved, so callers check what it proposes.
+// where it does least harm. Its plans aren't proved to keep the rules, so callers check them.
 import random { Rng }
 import ./draft { Draft }
 import ./placing { Hush }
@@ -16,6 +16,8 @@ pub fn Effort.for_ward(ward: Ward) -> Effort {
 // Returns the best plan that was found, which is `start` if none is better. A chore's slot is none
 // if no time was found for it. The same arguments always give the same plan.
 pub fn improve(ward: Ward, start: [Slot?], effort: Effort) -> List<Slot?> {
+  claim result.count(slot => slot is none) <= start.count(slot => slot is none)
+
   if ward.chores.is_empty() { return [] }
 
   var best = Found { slots: start, score: Score.of(Draft.new(ward, start)) }
@@ -62,7 +64,8 @@ fn Score.in_minutes(self) -> F64 {
   F64(@chores_left_out) * 1000.0 + F64(@lost_minutes[0]) / 2.0 + total / weights
 }
 
-data Found { slots: List<Slot?>, score: Score }
+type Found { slots: List<Slot?>, score: Score }
+  claim @score.chores_left_out == @slots.count(slot => slot is none)
 
 type Search { ward: read Ward, draft: Draft, score: Score, best: Found, rng: Rng }
 
