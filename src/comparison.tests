@@ -1,4 +1,4 @@
-import ./sample_wards { random_ward, tiny, usual }
+import ./sample_wards { cramped, random_ward, tiny, usual }
 import ./ward { Chore, Length, Minute, Worker }
 
 const quick = Effort { attempts: 1, moves: 1_000 }
@@ -51,8 +51,8 @@ test "a night with no chores is quiet throughout" {
 }
 
 // This is the spec, checked minute by minute without the program's own helpers.
-test "every promise holds, on wards that are tiny or of the usual size" (seed: Int) {
-  ward = random_ward(seed, each(tiny, usual))
+test "every promise holds, on wards that are tiny, cramped or of the usual size" (seed: Int) {
+  ward = random_ward(seed, each(tiny, cramped, usual))
   comparison = Comparison.for_ward(ward, quick) catch NoTimetable(_) {
     expect OldModule.earliest_plan(ward.chores, ward.workers) is none
     return

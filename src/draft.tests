@@ -1,12 +1,12 @@
 import random
 import ./quiet
 import ./rules
-import ./sample_wards { random_ward, tiny }
+import ./sample_wards { cramped, random_ward, tiny }
 
 test "lifting chores and putting them in openings keeps the rules and the rooms' quiet" (
   seed: Int,
 ) {
-  ward = random_ward(seed, tiny)
+  ward = random_ward(seed, each(tiny, cramped))
   var rng = random.new(seed), draft = Draft.new(ward, List.filled(ward.chores.size, none))
   for _ in 0..20 {
     chore = rng.below(ward.chores.size)

@@ -8,19 +8,29 @@ pub data Shape {
   rooms: Size,
   workers: Size,
   chores: Size,
+  breaks_each: Size = 1,
+  skills_each: Size = 1,  // Each worker lacks just one of the ward's skills.
 }
 
 // This is small enough to try every plan.
 pub const tiny = Shape { night_minutes: 16, longest_chore: 3, rooms: 3, workers: 2, chores: 4 }
 pub const usual = Shape { night_minutes: 480, longest_chore: 20, rooms: 12, workers: 4, chores: 40 }
 
+// Breaks often overlap here, and a chore often only just fits.
+pub const cramped = Shape { ..tiny, workers: 3, chores: 7, breaks_each: 3, skills_each: 2 }
+
 // Some of these wards have no valid plan.
 pub fn random_ward(seed: Int, shape: Shape) -> Ward {
   var rng = random.new(seed), workers = List<Worker>(), chores = List<Chore>()
+  skill_count = shape.skills_each + 1
   for i in 0..shape.workers {
-    from = rng.below(shape.night_minutes - shape.longest_chore)
-    away = Span { from, to: from + rng.between(1, shape.longest_chore) }
-    workers.push(Worker { name: "Worker {i}", skills: ["skill {i % 2}"], away: [away] })
+    away = List.filled_by(shape.breaks_each, _ => {
+      from = rng.below(shape.night_minutes - shape.longest_chore)
+      Span { from, to: from + rng.between(1, shape.longest_chore) }
+    })
+
+    skills = List.filled_by(shape.skills_each, n => "skill {(i + n) % skill_count}")
+    workers.push(Worker { name: "Worker {i}", skills, away })
   }
 
   for i in 0..shape.chores {
@@ -31,7 +41,7 @@ pub fn random_ward(seed: Int, shape: Shape) -> Ward {
       name: "Chore {i}",
       minutes,
       timing: random_timing(edit rng, minutes, shape.night_minutes),
-      skill: if rng.chance(0.5) { "skill {rng.below(2)}" } else { none },
+      skill: if rng.chance(0.5) { "skill {rng.below(skill_count)}" } else { none },
       heard_by: List.filled_by(last_room - first_room, n => first_room + n),
     })
   }
