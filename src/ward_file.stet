@@ -1,12 +1,13 @@
 // Reads the JSON file that describes a ward. README.md gives its format.
 import json { Json }
+import printf
 import unicode
 import ./clock { Night, Period, Time }
 import ./old_module { Decibels, Floor, Link, Noise }
 import ./rules
 import ./ward { Chore, Length, Minute, Slot, Timing, Ward, Worker }
 
-type Name = Text where not unicode.trim(it).is_empty(), "can't be blank"
+type Name = Text where not appearance(it).is_empty(), "can't be blank"
 type Names = List<Name> where not it.is_empty(), "can't be empty"
 
 data WardFile {
@@ -109,11 +110,22 @@ fn WardFile.check_names(self) {
   }
 }
 
-// Names that differ only in case or padding count as the same, or one person could be booked twice.
+// What a reader sees of a name in the report, which shows every control character as the same mark.
+fn appearance(name: Str) -> Text {
+  var visible = ""
+  for c in name.chars {
+    if not unicode.is_default_ignorable(c) { visible.push_char(c) }
+  }
+
+  unicode.words(printf.replace_control_chars(unicode.trim(visible))).join(" ")
+}
+
+// Names that look alike, in either case, count as the same, or one person could be booked twice.
 fn distinct(names: [Name], kind: Str) -> Set<Text> {
   var keys = Set<Text>(), spellings = Set<Text>()
   for name in names {
-    if not keys.add(unicode.name_key(name)) { fail mistake("two {kind} are named \"{name}\"") }
+    key = unicode.name_key(appearance(name))
+    if not keys.add(key) { fail mistake("two {kind} are named \"{name}\"") }
     spellings.add(name)
   }
 

@@ -74,6 +74,25 @@ test "a misspelled or repeated name is refused" {
     == `"workers[1]": line 8: the name at column 45 isn't allowed here`
 }
 
+// Each pair would be printed as one worker, who could then be given two chores at once.
+test "names that look the same on the page are refused" {
+  (first, second) = each(
+    ("Ana", `Ana\u200e`),
+    ("Ana", `A\u200bna`),
+    ("Ana", `Ana\t`),
+    ("Ana Li", `Ana\u00a0Li`),
+    (`Ana\u0001`, `Ana\u0002`),
+    (`Ana\tLi`, `Ana\u0001Li`),
+  )
+  source = sample.replace("Ana", first).replace("Ben", second)
+  expect parse(source) fails Mistake { message } and message.starts_with("two workers are named")
+}
+
+test "a name that can't be seen is refused, and names that look different aren't" {
+  expect complaint("Ben", `\u200e`) == `"workers[1].name": can't be blank`
+  expect complaint("Ben", each("Aná", "An a", "Ana 2")) == "nothing"
+}
+
 test "a chore that can't be done within its window and the night is refused" {
   expect complaint("23:00-01:00", "23:00-23:15") == "nothing"
   expect complaint("23:00-01:00", "23:00-23:14")
