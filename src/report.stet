@@ -2,7 +2,8 @@
 import unicode
 import ./clock { Night }
 import ./comparison { Comparison }
-import ./ward { Slot, Span }
+import ./running_order
+import ./ward { Span }
 
 pub fn report(night: Night, comparison: Comparison) -> Text {
   [
@@ -14,29 +15,20 @@ pub fn report(night: Night, comparison: Comparison) -> Text {
   ].join("\n")
 }
 
-// Returns the chores' positions, in the order in which they start.
-fn running_order(slots: [Slot]) -> List<Int> {
-  claim is_permutation(result, range_list(0, slots.size))
-
-  List.filled_by(slots.size, i => i).sorted_by(i => (slots[i].start, slots[i].worker))
-}
-
 // A blank line separates the bursts. Within one, some chore is always going on.
 fn timetable(night: Night, comparison: Comparison) -> Text {
   ward = comparison.ward
   if ward.chores.is_empty() { return "There are no chores.\n" }
 
   var rows: List<List<Text>> = [["Time", "Chore", "Worker", "Old start", "Heard in"]]
-  var burst_end: Int? = none
-  for i in running_order(comparison.new_plan.slots) {
+  for entry in running_order.entries(ward, comparison.new_plan.slots) {
+    i = entry.chore
     chore = ward.chores[i]
     slot = comparison.new_plan.slots[i]
-    span = chore.span_from(slot.start)
-    if burst_end is some(end) and end < span.from { rows.push([]) }
-    burst_end = max(burst_end else span.to, span.to)
+    if entry.follows_pause { rows.push([]) }
 
     rows.push([
-      clock_times(night, span),
+      clock_times(night, chore.span_from(slot.start)),
       if chore.timing is :fixed(_) { "{chore.name} (fixed)" } else { chore.name },
       ward.workers[slot.worker].name,
       if comparison.old_plan is some(plan) { "{night.time_at(plan.slots[i].start)}" } else { "-" },
