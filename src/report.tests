@@ -1,1 +1,115 @@
+import ./clock { Period, Time }
+import ./comparison { NoTimetable, Plan }
+import ./sample_wards { cramped, random_ward, tiny, usual }
+import ./search { Effort }
+import ./ward { Minute, Ward }
+
 expect change(-65) == "-1h 05m" and change(0) == "none" and change(5) == "+0h 05m"
+
+// What the report should say, worked out without its own helpers. Each line is a list of cells.
+data Model { begins: Minute, ward: Ward, old_plan: Plan?, new_plan: Plan }
+
+fn Model.lines(self) -> List<List<Text>> {
+  var lines: List<List<Text>> = [
+    ["Timetable for the night, {@clock(0)}-{@clock(@ward.night_minutes)}"],
+    [],
+    ["Time", "Chore", "Worker", "Old start", "Heard in"],
+  ]
+  lines += @chore_lines()
+  lines += [[], ["Longest unbroken quiet"], [], ["Room", "Old plan", "New plan", "Change"]]
+  for room in 0..@ward.rooms.size { lines.push(@room_line(room)) }
+  lines + [[], [@last_line()]]
+}
+
+// Goes through the night a minute at a time.
+fn Model.chore_lines(self) -> List<List<Text>> {
+  var lines = List<List<Text>>(), was_idle = false
+  for minute in 0..@ward.night_minutes {
+    var is_idle = true
+    for worker in 0..@ward.workers.size {
+      for i, slot in @new_plan.slots {
+        if slot.worker != worker { continue }
+        if slot.start <= minute < slot.start + @ward.chores[i].minutes { is_idle = false }
+        if slot.start != minute { continue }
+        if was_idle and not lines.is_empty() { lines.push([]) }
+        was_idle = false
+        lines.push(@chore_line(i, slot.start, worker))
+      }
+    }
+
+    was_idle = is_idle
+  }
+
+  lines
+}
+
+fn Model.chore_line(self, i: Int, start: Int, worker: Int) -> List<Text> {
+  chore = @ward.chores[i]
+  rooms = chore.heard_by.map(room => "Room {room}").join(", ")
+  [
+    "{@clock(start)}-{@clock(start + chore.minutes)}",
+    if chore.timing is :window(_) { "Chore {i}" } else { "Chore {i} (fixed)" },
+    "Worker {worker}",
+    @old_plan.map(plan => @clock(plan.slots[i].start)) else "-",
+    if rooms == "" { "-" } else { rooms },
+  ]
+}
+
+fn Model.room_line(self, room: Int) -> List<Text> {
+  name: List<Text> = ["Room {room}"]
+  now = @new_plan.quiet[room]
+  old_plan = @old_plan else return name + ["-"] + @stretch_cells(now) + ["-"]
+  earlier = old_plan.quiet[room]
+  gain = (now.to - now.from) - (earlier.to - earlier.from)
+  difference: Text = if gain > 0 {
+    "+{hours(gain)}"
+  } else if gain < 0 {
+    "-{hours(-gain)}"
+  } else {
+    "none"
+  }
+
+  name + @stretch_cells(earlier) + @stretch_cells(now) + [difference]
+}
+
+fn Model.stretch_cells(self, span: Span) -> List<Text> {
+  if span.from == span.to { return ["0h 00m"] }
+  [hours(span.to - span.from), "{@clock(span.from)}-{@clock(span.to)}"]
+}
+
+fn Model.last_line(self) -> Text {
+  ending: Text = match @old_plan {
+    some(plan) => ", against {shortest(plan.quiet)} under the old plan."
+    none => ". The old module couldn't fit every chore in."
+  }
+
+  "The worst-off room gets {shortest(@new_plan.quiet)} of unbroken quiet{ending}"
+}
+
+fn Model.clock(self, minute: Int) -> Text {
+  time = @begins + minute
+  "{(time / 60 % 24).zero_pad(2)}:{(time % 60).zero_pad(2)}"
+}
+
+fn hours(minutes: Int) -> Text { "{minutes / 60}h {minutes % 60 / 10}{minutes % 10}m" }
+
+fn shortest(spans: [Span]) -> Text { hours(spans.map(span => span.to - span.from).sorted()[0]) }
+
+fn cells(line: Str) -> List<Text> {
+  line.split_text("  ").filter(cell => not cell.is_blank()).map(cell => "{cell.trim()}")
+}
+
+test "the report says just what the plans do, whenever the night begins" (
+  seed: Int,
+  begins: Minute,
+) {
+  ward = random_ward(seed, each(tiny, cramped, usual))
+  comparison = Comparison.for_ward(ward, Effort { attempts: 1, moves: 200 }) catch NoTimetable(_) {
+    return
+  }
+
+  ends = Time { since_midnight: (begins + ward.night_minutes) % 1440 }
+  night = Night { period: Period { from: Time { since_midnight: begins }, to: ends } }
+  model = Model { begins, ward, old_plan: comparison.old_plan, new_plan: comparison.new_plan }
+  expect report(night, comparison).lines().map(line => cells(line)) == model.lines()
+}
