@@ -27,12 +27,27 @@ fn stop(exit: Exit, message: Str) -> u8 {
   io.report(exit.code, "quiet-ward: {system.unquoted_line(message)}")
 }
 
+// Apart from --help, all that's printed is one report, on the comparison for the ward that was
+// read.
+claim never uses Stdout except [io.write_stdout, cli.read, cli.report]
+
+claim before io.write_stdout(printed) {
+  not io.write_stdout called and any report(_, _) returned text { printed == text.bytes }
+}
+
+claim before report(night, comparison) {
+  any ward_file.parse(_) returned parsed { parsed.0 == night and parsed.1 == comparison.ward }
+    and any Comparison.for_ward(_, _) returned made { identical(made, comparison) }
+}
+
 fn plan_night(options: Options) -> Text {
   (night, ward) = ward_file.parse(io.reader_or_stdin(options.ward.path()).read_all())
   report(night, Comparison.for_ward(ward, Effort.for_ward(ward)))
 }
 
 fn main() -> u8 {
+  claim if result == 0 { io.write_stdout returned _ or cli.read<Options> failed _ }
+
   options = cli.read<Options>("quiet-ward") catch e { return cli.report(e) }
   text = plan_night(options) catch e {
     return match e {

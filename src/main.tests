@@ -1,5 +1,5 @@
 // These tests run the real main, and the real Python, on a simulated machine.
-import server/scenarios { CommandResult, run_command }
+import server/scenarios { CommandResult, run_command, start_command }
 import ./old_module { Floor, Noise, OldModule }
 import ./ward { Chore, Slot, Worker }
 
@@ -78,6 +78,24 @@ test "a missing or mistaken file exits with 2" with scenarios {
         exit_code: 2,
         stderr: "quiet-ward: chore \"Bins\" takes longer than its window, 23:40-23:45\n",
       }
+  })
+}
+
+test "a command line with no ward exits with 2" with scenarios {
+  stderr = "quiet-ward: too few arguments for WARD: expected 1 (see --help)\n"
+  with_tool(() => {
+    expect run_command("") == CommandResult { exit_code: 2, stderr }
+  })
+}
+
+test "a timetable that can't be written exits with 3" with scenarios {
+  with_tool(() => {
+    command = start_command("-", has_piped_output: true)
+    command.close_output()
+    command.type_text(short_night([]))
+    command.close_input()
+    expect command.wait_for_exit(10s) == 3
+    expect command.stderr().starts_with("quiet-ward: the output is incomplete: ")
   })
 }
 
