@@ -44,6 +44,7 @@ pub fn parse(source: [u8]) -> (Night, Ward) {
   claim if succeeds {
     any json.decode_strict<WardFile>(decoded, _, _) returned file {
       decoded == source
+        and file.has_clear_names()
         and file.describes(result.0, result.1)
         and any old_module.checked_rooms_hearing(floor, noises) returned heard_by {
           file.describes_sound(floor, noises)
@@ -87,9 +88,26 @@ pub proof fn plan_obeys_file(file: WardFile, night: Night, ward: Ward, slots: [S
   claim every minute in start..start + chore.minutes { worker.is_on_duty(night.clock_at(minute)) }
 }
 
-// A misspelled place would make a chore seem silent, so every name has to be declared, just once.
+spec fn WardFile.declares(self, place: Str) -> Bool { @rooms.has(place) or @places.has(place) }
+
+// A misspelled place would make a chore seem silent, and a worker who's listed twice could be given
+// two chores at once.
+spec fn WardFile.has_clear_names(self) -> Bool {
+  every chore in @chores {
+    every place in chore.at { @declares(place) }
+  }
+    and every link in @links { @declares(link.between[0]) and @declares(link.between[1]) }
+    and every i in 0..@workers.size {
+      every j in 0..i { @workers[i].name != @workers[j].name }
+    }
+}
+
+// Every name has to be declared, just once.
 fn WardFile.check_names(self) {
+  claim if succeeds { @has_clear_names() }
+
   places = distinct(@rooms + @places, "rooms or places")
+  prove every place in places { @declares(place) }
   _ = distinct(@workers.map(worker => worker.name), "workers")
   _ = distinct(@chores.map(chore => chore.name), "chores")
 
@@ -121,11 +139,28 @@ fn appearance(name: Str) -> Text {
 }
 
 // Names that look alike, in either case, count as the same, or one person could be booked twice.
+fn name_key(name: Str) -> Text { unicode.name_key(appearance(name)) }
+
 fn distinct(names: [Name], kind: Str) -> Set<Text> {
+  claim if succeeds {
+    every name in result { names.has(name) }
+  }
+
+  claim if succeeds {
+    every i in 0..names.size {
+      every j in 0..i { names[i] != names[j] }
+    }
+  }
+
   var keys = Set<Text>(), spellings = Set<Text>()
-  for name in names {
-    key = unicode.name_key(appearance(name))
-    if not keys.add(key) { fail mistake("two {kind} are named \"{name}\"") }
+  for at, name in names {
+    invariant every spelling in spellings { names.has(spelling) }
+    invariant every i in 0..at { keys.has(name_key(names[i])) }
+    invariant every i in 0..at {
+      every j in 0..i { names[i] != names[j] }
+    }
+
+    if not keys.add(name_key(name)) { fail mistake("two {kind} are named \"{name}\"") }
     spellings.add(name)
   }
 

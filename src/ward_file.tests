@@ -54,6 +54,11 @@ test "a higher threshold hides quieter chores" {
   expect ward.chores.map(chore => chore.heard_by) == [[], [0]]
 }
 
+test "the threshold is 40 unless the file gives one" {
+  (_, ward) = parse(sample.replace(`"decibels": 45`, `"decibels": 39`))
+  expect ward.chores.map(chore => chore.heard_by) == [[1], []]
+}
+
 // Returns what's said about the sample after an edit.
 fn complaint(original: Str, replacement: Str) -> Text {
   _ = parse(sample.replace(original, replacement)) catch Mistake(e) { return e.message }
@@ -65,6 +70,10 @@ test "a misspelled or repeated name is refused" {
     == `chore "Linen" is at "Hal", which isn't in rooms or places`
   expect complaint(`["Hall", "B"]`, `["Hall", "C"]`)
     == `a link leads to "C", which isn't in rooms or places`
+  expect complaint(`"at": ["Hall"]`, `"at": ["Hall", "A", "b"]`)
+    == `chore "Linen" is at "b", which isn't in rooms or places`
+  expect complaint(`["Hall", "B"]`, `["Hal", "B"]`)
+    == `a link leads to "Hal", which isn't in rooms or places`
   expect complaint(`["linen"]`, `["Linen"]`)
     == `chore "Drip" needs the skill "linen", which no worker has`
   expect complaint(`"Ben"`, `"ana "`) == `two workers are named "ana "`
@@ -119,6 +128,12 @@ test "an answer from Python that doesn't fit the ward is refused" {
   answer: List<List<Size>> = each([[0]], [[0], [2]])
   OldModule.rooms_hearing.answer_next(answer)
   expect parse(sample) fails WrongAnswer.rooms
+}
+
+test "each room that Python names is listed once, in the file's order" {
+  answer: List<List<Size>> = [[1, 0, 1], []]
+  OldModule.rooms_hearing.answer_next(answer)
+  expect parse(sample).1.chores.map(chore => chore.heard_by) == [[0, 1], []]
 }
 
 test "a damaged file is read or refused, with no panic" (position: u16, new_byte: u8?) {
