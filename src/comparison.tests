@@ -46,6 +46,11 @@ test "when there's too much to do, a chore that doesn't fit is named" {
   expect Comparison.for_ward(ward, quick) fails NoTimetable { left_out: ["Floor"] }
 }
 
+test "every chore that's left out is named" {
+  ward = Ward { ..bins_and_linen(), workers: [] }
+  expect Comparison.for_ward(ward, quick) fails NoTimetable { left_out: ["Bins", "Linen"] }
+}
+
 test "a night with no chores is quiet throughout" {
   expect Comparison.for_ward(one_room([]), quick).new_plan.least_quiet() == 100
 }

@@ -15,7 +15,7 @@ pub fn Effort.for_ward(ward: Ward) -> Effort {
 
 // Returns the best plan that was found, which is `start` if none is better. A chore's slot is none
 // if no time was found for it. The same arguments always give the same plan.
-pub fn improve(ward: Ward, start: [Slot?], effort: Effort) -> List<Slot?> {
+pub fn improve(ward: Ward, start: [Slot?], effort: Effort) -> List<Slot?> uses nothing {
   claim result.count(slot => slot is none) <= start.count(slot => slot is none)
 
   if ward.chores.is_empty() { return [] }

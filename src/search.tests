@@ -1,7 +1,7 @@
 import random
 import ./quiet
 import ./rules
-import ./sample_wards { random_ward, tiny }
+import ./sample_wards { cramped, random_ward, tiny }
 import ./ward { Chore, Timing, Worker }
 
 // Tries every plan, and returns the rooms' longest quiets, shortest first, under the best.
@@ -93,4 +93,40 @@ test "chores that can't lengthen the quiet any more still share a burst" {
 
   slots = improve(ward, [none, none], Effort.for_ward(ward))
   expect slots.filter_map(slot => slot?.start) == [90, 90]
+}
+
+// Ranks a plan as NOTES.md does, a minute at a time. The lower rank is the better plan.
+fn plain_rank(ward: Ward, slots: [Slot?]) -> (Int, List<Int>, Int, Int) {
+  var longest = List<Int>(), pieces = 0, noisy_minutes = 0
+  for room in 0..ward.rooms.size {
+    var night = List.filled(ward.night_minutes, u8('.'))
+    for i, chore in ward.chores {
+      slot = slots[i] else continue
+      if not chore.heard_by.has(room) { continue }
+      for minute in 0..chore.minutes { night[slot.start + minute] = '#' }
+    }
+
+    silences = night.split('#').map(silence => Int(silence.size)).filter(minutes => minutes > 0)
+    longest.push(silences.max() else 0)
+    pieces += silences.size
+    noisy_minutes += ward.night_minutes - silences.sum()
+  }
+
+  (slots.count(slot => slot is none), longest.sorted().map(quiet => -quiet), pieces, noisy_minutes)
+}
+
+// The workers don't matter to a score, so these plans needn't keep the rules.
+test "of any two plans, the search prefers the one that NOTES.md does" (seed: Int) {
+  ward = random_ward(seed, cramped)
+  var rng = random.new(seed)
+  plans = List.filled_by(20, _ => ward.chores.map(chore => {
+    start = rng.between(chore.earliest_start(), chore.latest_start())
+    if rng.chance(0.02) { none } else { some(Slot { start, worker: 0 }) }
+  }))
+
+  scores = plans.map(plan => Score.of(Draft.new(ward, plan)))
+  ranks = plans.map(plan => plain_rank(ward, plan))
+  for a in 0..plans.size {
+    for b in 0..plans.size { expect (scores[a] < scores[b]) == (ranks[a] < ranks[b]) }
+  }
 }
