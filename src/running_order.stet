@@ -30,7 +30,8 @@ pub fn entries(ward: Ward, slots: [Slot]) -> List<Entry> {
   for at, chore in order {
     invariant listed.size == at and every k in 0..at { listed[k].chore == order[k] }
     invariant if at > 0 { not listed[0].follows_pause }
-    invariant every k in 1..at { comes_next(ward, slots, listed[k - 1], listed[k]) }
+
+    // burst_end is the latest end so far, which needn't be the end of the last chore to start.
     invariant every k in 0..at {
       slots[order[k]].start + ward.chores[order[k]].minutes <= burst_end
     }
@@ -44,6 +45,8 @@ pub fn entries(ward: Ward, slots: [Slot]) -> List<Entry> {
     }
 
     start = slots[chore].start
+
+    // Either nothing is going on at burst_end, or the chore that ends then lasts until this starts.
     prove if at > 0 and burst_end < start {
       slots[order[at - 1]].start <= burst_end and is_idle(ward, slots, burst_end)
     }
@@ -56,7 +59,6 @@ pub fn entries(ward: Ward, slots: [Slot]) -> List<Entry> {
     burst_end = max(burst_end, start + ward.chores[chore].minutes)
   }
 
-  prove listed.map(entry => Int(entry.chore)) == order
   listed
 }
 

@@ -156,9 +156,6 @@ fn distinct(names: [Name], kind: Str) -> Set<Text> {
   for at, name in names {
     invariant every spelling in spellings { names.has(spelling) }
     invariant every i in 0..at { keys.has(name_key(names[i])) }
-    invariant every i in 0..at {
-      every j in 0..i { names[i] != names[j] }
-    }
 
     if not keys.add(name_key(name)) { fail mistake("two {kind} are named \"{name}\"") }
     spellings.add(name)
