@@ -92,6 +92,9 @@ test "names that look the same on the page are refused" {
     ("Ana Li", `Ana\u00a0Li`),
     (`Ana\u0001`, `Ana\u0002`),
     (`Ana\tLi`, `Ana\u0001Li`),
+    (`Ana\t`, `Ana\u0001`),
+    (`A\u2066na`, `A\ufffdna`),
+    ("Ana", `Ana\u2800`),
   )
   source = sample.replace("Ana", first).replace("Ben", second)
   expect parse(source) fails Mistake { message } and message.starts_with("two workers are named")
