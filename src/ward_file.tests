@@ -100,6 +100,19 @@ test "names that look the same on the page are refused" {
   expect parse(source) fails Mistake { message } and message.starts_with("two workers are named")
 }
 
+// The table itself says what's printed. Spaces at the end of a cell can't be told from its padding.
+fn as_printed(name: Str) -> Text { "{unicode.format_table([[name]], []).trim_end()}" }
+
+test "wherever a character is put in a name, names that are printed alike count as the same" {
+  (front, back) = each(("", "Ana"), ("A", "na"), ("Ana ", " Li"), ("Ana", ""))
+  var keys = Map<Text, Text>()
+  for code in 0..0x10000 {
+    name = "{front}{Char.of(u32(code)) else continue}{back}"
+    key = name_key(name)
+    expect keys.get_or_insert(as_printed(name), key) == key
+  }
+}
+
 test "a name that can't be seen is refused, and names that look different aren't" {
   expect complaint("Ben", `\u200e`) == `"workers[1].name": can't be blank`
   expect complaint("Ben", each("Aná", "An a", "Ana 2")) == "nothing"
