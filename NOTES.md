@@ -25,5 +25,5 @@
 - Times are whole minutes, and a night is shorter than 24 hours. There are no dates, so a night on which the clocks change is treated like any other.
 - A shift or a break may reach outside the night, and that part is ignored. A period whose ends are equal is refused.
 - A file is refused if it has an unknown field, names a place that it doesn't declare, or needs a skill that no worker has.
-- Two workers, two chores, or two rooms or places can't share a name, even if it differs in case, in how wide its spaces are or in characters that can't be seen. A name with nothing to see is refused as blank.
+- Two workers, two chores, or two rooms or places can't share a name, even if it differs in case, in how wide its spaces are or in characters that can't be seen or printed. A name with nothing else in it is refused as blank.
 - The stand-in old module books fixed chores first, and then the others in order of their latest start, each with whichever worker can begin soonest.

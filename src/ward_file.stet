@@ -1,6 +1,5 @@
 // Reads the JSON file that describes a ward. README.md gives its format.
 import json { Json }
-import printf
 import unicode
 import ./clock { Night, Period, Time }
 import ./old_module { Decibels, Floor, Link, Noise }
@@ -128,14 +127,22 @@ fn WardFile.check_names(self) {
   }
 }
 
-// What a reader sees of a name in the report, which shows every control character as the same mark.
+const replacement_mark: Char = '\u{fffd}'
+const blank_braille_cell: Char = '\u{2800}'
+
+// What a reader can tell a name by. The report shows every character that's unsafe to print as the
+// same mark, so that mark doesn't count.
 fn appearance(name: Str) -> Text {
   var visible = ""
   for c in name.chars {
-    if not unicode.is_default_ignorable(c) { visible.push_char(c) }
+    if unicode.is_default_ignorable(c) or c.is_unsafe_to_print() or c == replacement_mark {
+      continue
+    }
+
+    visible.push_char(if c == blank_braille_cell { ' ' } else { c })
   }
 
-  unicode.words(printf.replace_control_chars(unicode.trim(visible))).join(" ")
+  unicode.words(visible).join(" ")
 }
 
 // Names that look alike, in either case, count as the same, or one person could be booked twice.

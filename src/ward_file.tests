@@ -114,7 +114,7 @@ test "wherever a character is put in a name, names that are printed alike count 
 }
 
 test "a name that can't be seen is refused, and names that look different aren't" {
-  expect complaint("Ben", `\u200e`) == `"workers[1].name": can't be blank`
+  expect complaint("Ben", each(`\u200e`, `\u0001`, `\u2800`)) == `"workers[1].name": can't be blank`
   expect complaint("Ben", each("Aná", "An a", "Ana 2")) == "nothing"
 }
 
