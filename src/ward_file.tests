@@ -118,6 +118,13 @@ test "a name that can't be seen is refused, and names that look different aren't
   expect complaint("Ben", each("Aná", "An a", "Ana 2")) == "nothing"
 }
 
+test "a chore that may move can't be named as if it were fixed" {
+  expect complaint("Linen", "Linen (fixed)")
+    == `chore "Linen (fixed)" has a window, so its name can't end in "(fixed)"`
+  expect complaint("Linen", each("Linen (fixed) trolley", "Linen fixed")) == "nothing"
+  expect complaint("Drip", "Drip (fixed)") == "nothing"
+}
+
 test "a chore that can't be done within its window and the night is refused" {
   expect complaint("23:00-01:00", "23:00-23:15") == "nothing"
   expect complaint("23:00-01:00", "23:00-23:14")
