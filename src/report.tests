@@ -1,8 +1,10 @@
+import random
 import ./clock { Period, Time }
 import ./comparison { NoTimetable, Plan }
 import ./sample_wards { cramped, random_ward, tiny, usual }
 import ./search { Effort }
 import ./ward { Minute, Ward }
+import ./ward_file { Mistake }
 
 expect change(-65) == "-1h 05m" and change(0) == "none" and change(5) == "+0h 05m"
 
@@ -112,4 +114,23 @@ test "the report says just what the plans do, whenever the night begins" (
   night = Night { period: Period { from: Time { since_midnight: begins }, to: ends } }
   model = Model { begins, ward, old_plan: comparison.old_plan, new_plan: comparison.new_plan }
   expect report(night, comparison).lines().map(line => cells(line)) == model.lines()
+}
+
+// The names are put together from bits of the report's own wording.
+test "whatever the chores are named, just the fixed ones are printed as fixed" (seed: Int) {
+  var rng = random.new(seed)
+  endings: List<Text> = ["", " ", " (fixed)", " (Fixed)", "(fixed)", " fixed", `\u200e`]
+  timings: List<Text> = [`"fixed": "01:00"`, `"window": "02:00-03:00"`]
+  chores = timings.map(timing => {
+    name = "Bins{endings[rng.below(endings.size)]}{endings[rng.below(endings.size)]}"
+    `{"at": ["A"], "decibels": 50, "minutes": 60, ` + "\"name\": \"{name}\", {timing}}"
+  })
+
+  source = `{"night": "22:00-06:00", "rooms": ["A"], "workers": [{"name": "Ana"}], "chores": [`
+    + "{chores.join(", ")}]}"
+  (night, ward) = ward_file.parse(source) catch Mistake(_) { return }
+  lines = report(night, Comparison.for_ward(ward, Effort { attempts: 1, moves: 10 })).lines()
+  marks =
+    lines[3..5].map(line => line.cut_text("Ana").0.trim_end().lower_ascii().ends_with("(fixed)"))
+  expect lines[3].starts_with("01:00") and marks == [true, false]
 }
