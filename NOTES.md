@@ -26,4 +26,5 @@
 - A shift or a break may reach outside the night, and that part is ignored. A period whose ends are equal is refused.
 - A file is refused if it has an unknown field, names a place that it doesn't declare, or needs a skill that no worker has.
 - Two workers, two chores, or two rooms or places can't share a name, even if it differs in case, in how wide its spaces are or in characters that can't be seen or printed. A name with nothing else in it is refused as blank.
+- A chore with a window is refused if its name ends in "(fixed)", which is how the timetable marks a fixed one.
 - The stand-in old module books fixed chores first, and then the others in order of their latest start, each with whichever worker can begin soonest.

@@ -121,6 +121,11 @@ fn WardFile.check_names(self) {
       fail chore.mistake("is at \"{place}\", which isn't in rooms or places")
     }
 
+    // The timetable puts this after the name of a fixed chore.
+    if chore.window is not none and name_key(chore.name).ends_with("(fixed)") {
+      fail chore.mistake("has a window, so its name can't end in \"(fixed)\"")
+    }
+
     if chore.skill is some(skill) and not @workers.any(worker => worker.skills.has(skill)) {
       fail chore.mistake("needs the skill \"{skill}\", which no worker has")
     }
