@@ -1,0 +1,41 @@
+#!/usr/bin/env python3
+"""Runs a copy of the built program with faults put into the old module, which a fake can't show."""
+import json
+import os
+import pathlib
+import shutil
+import subprocess
+
+WARD = {
+    "night": "22:00-06:00", "rooms": ["Room 1"], "places": ["Hall"], "workers": [{"name": "Ana"}],
+    "links": [{"between": ["Hall", "Room 1"], "loss_db": 10}],
+    "chores": [{"name": "Bins", "at": ["Hall"], "decibels": 60, "minutes": 10, "window": "22:00-23:00"}],
+}
+
+
+def copy_program():
+    """Returns the copy, and its own copy of the old module."""
+    program = pathlib.Path(shutil.copy(os.environ["PROGRAM"], ".")).resolve()
+    folder = shutil.copytree(os.environ["PROGRAM"] + ".foreign", f"{program}.foreign", symlinks=True)
+    [module] = pathlib.Path(folder).rglob("night_rota.py")
+    for compiled in module.parent.rglob("night_rota*.pyc"):
+        compiled.unlink()
+    return program, module
+
+
+def run_with(function, body):
+    """Runs the program with one of the old module's functions replaced."""
+    MODULE.write_text(f"{SOURCE}\nimport os, sys\ndef faulty(*_): {body}\n{function} = faulty\n")
+    return subprocess.run([PROGRAM, "-"], input=json.dumps(WARD), capture_output=True, text=True, timeout=60)
+
+
+def check_is_blamed(function, body):
+    result = run_with(function, body)
+    assert (result.returncode, result.stdout) == (4, ""), f"{function}: {body}: exit code {result.returncode}"
+    assert result.stderr.splitlines()[-1].startswith("quiet-ward: the old module "), result.stderr
+
+
+if __name__ == "__main__":
+    PROGRAM, MODULE = copy_program()
+    SOURCE = MODULE.read_text()
+    check_is_blamed("earliest_rota", "return [(-5, 0)]")
