@@ -12,6 +12,13 @@ WARD = {
     "chores": [{"name": "Bins", "at": ["Hall"], "decibels": 60, "minutes": 10, "window": "22:00-23:00"}],
 }
 
+# Each is the body of a function.
+FAILURES = ["raise KeyError('x')", "return faulty()", "sys.exit('no settings')", "os._exit(9)", "return None"]
+IMPOSSIBLE_NUMBERS = ["-1", "900", "1440", "2 ** 64", "0.5", "None", "'22:00'"]
+IMPOSSIBLE_PLANS = ["[]", "[(0, 0), (20, 0)]", "[(0,)]"] + [
+    plan for number in IMPOSSIBLE_NUMBERS for plan in (f"[({number}, 0)]", f"[(0, {number})]")
+]
+
 
 def copy_program():
     """Returns the copy, and its own copy of the old module."""
@@ -38,4 +45,10 @@ def check_is_blamed(function, body):
 if __name__ == "__main__":
     PROGRAM, MODULE = copy_program()
     SOURCE = MODULE.read_text()
+    assert run_with("earliest_rota", "return [(0, 0)]").returncode == 0
     check_is_blamed("earliest_rota", "return [(-5, 0)]")
+    for plan in IMPOSSIBLE_PLANS:
+        check_is_blamed("earliest_rota", f"return {plan}")
+    for failure in FAILURES:
+        check_is_blamed("earliest_rota", failure)
+        check_is_blamed("FloorPlan.places_hearing", failure)
