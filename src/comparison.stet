@@ -1,5 +1,6 @@
 // The new plan beside the old one. Neither Python nor the search is proved, so their plans are
 // checked here, and the claims say that no Comparison can skip those checks.
+import tasks
 import ./old_module { OldModule, WrongAnswer }
 import ./quiet
 import ./rules
@@ -71,7 +72,7 @@ pub fn Comparison.for_ward(ward: Ward, effort: Effort) -> Comparison {
   // A ward that had a timetable under the old module isn't left without one.
   claim if fails NoTimetable { OldModule.earliest_plan returned none }
 
-  old_slots = OldModule.earliest_plan(ward.chores, ward.workers)
+  old_slots = tasks.isolated(() => OldModule.earliest_plan(ward.chores, ward.workers))
   var old_plan: Plan? = none, start: List<Slot?> = List.filled(ward.chores.size, none)
   if old_slots is some(slots) {
     old_plan = Plan.checked(ward, slots) else fail WrongAnswer.plan

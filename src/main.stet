@@ -5,6 +5,7 @@ import cli
 import glue
 import io
 import system
+import tasks
 import ./comparison { Comparison, NoTimetable }
 import ./old_module { WrongAnswer }
 import ./report { report }
@@ -56,6 +57,8 @@ fn main() -> u8 {
       NoTimetable(failure) => stop(:no_timetable, "{failure}")
       WrongAnswer(answer) => stop(:old_module_failed, "the old module is wrong: {answer.message}")
       glue.LibraryError(failure) => stop(:old_module_failed, "the old module failed: {failure}")
+      tasks.StopReport(_) =>
+        stop(:old_module_failed, "the old module stopped, or gave an answer that can't be used")
     }
   }
 

@@ -1,5 +1,6 @@
 // The hospital's Python module, legacy/night_rota.py. old_module.py answers the port by calling it.
 import glue
+import tasks
 import ./ward { Chore, Slot, Worker }
 
 pub type Decibels = Int where it >= 0
@@ -9,6 +10,8 @@ pub data Link { from: Text, to: Text, loss_db: Decibels }
 pub data Floor { rooms: List<Text>, links: List<Link>, threshold_db: Decibels }
 pub data Noise { places: List<Text>, decibels: Decibels }
 
+// A call panics if Python exits, or if its answer doesn't fit these types. So make each one inside
+// tasks.isolated, which turns that into a failure.
 pub port OldModule {
   // Returns, for each noise, the positions in `floor.rooms` of the rooms that hear it.
   rooms_hearing(floor: Floor, noises: [Noise]) readonly -> List<List<Size>> fails glue.LibraryError
@@ -38,7 +41,7 @@ pub fn checked_rooms_hearing(floor: Floor, noises: [Noise]) -> List<List<Size>> 
     }
   }
 
-  heard_by = OldModule.rooms_hearing(floor, noises)
+  heard_by = tasks.isolated(() => OldModule.rooms_hearing(floor, noises))
   are_known = heard_by.all(rooms => rooms.all(room => room < floor.rooms.size))
   if heard_by.size != noises.size or not are_known { fail WrongAnswer.rooms }
 
