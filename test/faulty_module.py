@@ -47,6 +47,7 @@ if __name__ == "__main__":
     SOURCE = MODULE.read_text()
     assert run_with("earliest_rota", "return [(0, 0)]").returncode == 0
     check_is_blamed("earliest_rota", "return [(-5, 0)]")
+    check_is_blamed("FloorPlan.places_hearing", "return {'Hall', 'room 1'}")
     for plan in IMPOSSIBLE_PLANS:
         check_is_blamed("earliest_rota", f"return {plan}")
     for failure in FAILURES:
