@@ -18,6 +18,10 @@ IMPOSSIBLE_NUMBERS = ["-1", "900", "1440", "2 ** 64", "0.5", "None", "'22:00'"]
 IMPOSSIBLE_PLANS = ["[]", "[(0, 0), (20, 0)]", "[(0,)]"] + [
     plan for number in IMPOSSIBLE_NUMBERS for plan in (f"[({number}, 0)]", f"[(0, {number})]")
 ]
+IMPOSSIBLE_PLACES = [
+    "{'Hall', 'room 1'}", "['Room 1', 'Room 2']", "['Room 1 ']", "[b'Room 1']", "[0]", "[None]",
+    "[('Room 1', 50)]", "'Room 1'",
+]
 
 
 def copy_program():
@@ -47,7 +51,9 @@ if __name__ == "__main__":
     SOURCE = MODULE.read_text()
     assert run_with("earliest_rota", "return [(0, 0)]").returncode == 0
     check_is_blamed("earliest_rota", "return [(-5, 0)]")
-    check_is_blamed("FloorPlan.places_hearing", "return {'Hall', 'room 1'}")
+    assert "Room 1    7h 50m" in run_with("FloorPlan.places_hearing", "return {'Hall', 'Room 1'}").stdout
+    for places in IMPOSSIBLE_PLACES:
+        check_is_blamed("FloorPlan.places_hearing", f"return {places}")
     for plan in IMPOSSIBLE_PLANS:
         check_is_blamed("earliest_rota", f"return {plan}")
     for failure in FAILURES:
