@@ -7,9 +7,15 @@ from stet import Slot, Timing
 def rooms_hearing(floor, noises):
     plan = night_rota.FloorPlan((link.from_, link.to, link.loss_db) for link in floor.links)
     positions = {room: position for position, room in enumerate(floor.rooms)}
+    known = set(floor.rooms)
+    known.update(place for link in floor.links for place in (link.from_, link.to))
+    known.update(place for noise in noises for place in noise.places)
 
     def rooms(noise):
-        places = plan.places_hearing(noise.places, noise.decibels, floor.threshold_db)
+        places = set(plan.places_hearing(noise.places, noise.decibels, floor.threshold_db))
+        # Halls are dropped below, and a misnamed room mustn't go with them.
+        if not places <= known:
+            raise ValueError(f"the ward has no place named {min(map(repr, places - known))}")
         return sorted(positions[place] for place in places if place in positions)
 
     return [rooms(noise) for noise in noises]
