@@ -1,17 +1,35 @@
 // The times at which a worker is busy, or a room is noisy.
 import ./ward { Length, Span }
 
-// The spans are in order of their starts, and may overlap or repeat.
-pub type Diary { night_minutes: Length, pub readonly spans: List<Span> }
-
-pub fn Diary.new(night_minutes: Length) -> Diary { Diary { night_minutes, spans: [] } }
-
-pub fn Diary.add(edit self, span: Span) {
-  @spans.insert(@spans.partition_point(other => other.from < span.from), span)
+pub type Diary {
+  night_minutes: Length,
+  pub readonly spans: List<Span>,  // In order of their starts. They may overlap or repeat.
+  layers: List<u32>,               // How many spans cover each minute.
 }
 
-pub fn Diary.remove(edit self, span: Span) {
-  _ = @spans.remove(@spans.find(span) else panic("only what was added is removed"))
+pub fn Diary.new(night_minutes: Length) -> Diary {
+  Diary { night_minutes, spans: [], layers: List.filled(night_minutes, 0) }
+}
+
+// Returns whether that changed the gaps.
+pub fn Diary.add(edit self, span: Span) -> Bool {
+  @spans.insert(@spans.partition_point(other => other.from < span.from), span)
+  for edit count in @layers[span.from..span.to] { count += 1 }
+  @layers[span.from..span.to].has(1)
+}
+
+// Returns whether that changed the gaps.
+pub fn Diary.remove(edit self, span: Span) -> Bool {
+  first = @spans.partition_point(other => other.from < span.from)
+  offset = @spans[first..].find(span) else panic("only what was added is removed")
+  _ = @spans.remove(first + offset)
+  for edit count in @layers[span.from..span.to] { count -= 1 }
+  @layers[span.from..span.to].has(0)
+}
+
+// Whether the span overlaps one of the diary's, or ends or begins right beside it.
+pub fn Diary.touches(self, span: Span) -> Bool {
+  @layers[max(span.from - 1, 0)..min(span.to + 1, @night_minutes)].any(count => count > 0)
 }
 
 // Visits each stretch of the night that no span touches, earliest first.

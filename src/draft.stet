@@ -23,7 +23,7 @@ pub fn Draft.new(ward: Ward, slots: [Slot?]) -> Draft {
   }
 
   for i, worker in ward.workers {
-    for span in worker.away { draft.busy[i].add(span) }
+    for span in worker.away { _ = draft.busy[i].add(span) }
   }
 
   for chore, slot in slots {
@@ -38,10 +38,9 @@ pub fn Draft.place(edit self, chore: Size, slot: Slot) {
 
   span = @ward.chores[chore].span_from(slot.start)
   @slots[chore] = slot
-  @busy[slot.worker].add(span)
+  _ = @busy[slot.worker].add(span)
   for room in @ward.chores[chore].heard_by {
-    @noise[room].add(span)
-    @quiet[room] = @noise[room].gaps()
+    if @noise[room].add(span) { @quiet[room] = @noise[room].gaps() }
   }
 }
 
@@ -49,10 +48,9 @@ pub fn Draft.place(edit self, chore: Size, slot: Slot) {
 pub fn Draft.lift(edit self, chore: Size) {
   slot = @slots[chore].take() else return
   span = @ward.chores[chore].span_from(slot.start)
-  @busy[slot.worker].remove(span)
+  _ = @busy[slot.worker].remove(span)
   for room in @ward.chores[chore].heard_by {
-    @noise[room].remove(span)
-    @quiet[room] = @noise[room].gaps()
+    if @noise[room].remove(span) { @quiet[room] = @noise[room].gaps() }
   }
 }
 

@@ -70,7 +70,5 @@ fn strain(draft: Draft, chore: Chore, span: Span) -> Int {
 
 // Counts the rooms for which the chore would be a new disturbance, and not part of a burst.
 fn rooms_woken(draft: Draft, chore: Chore, span: Span) -> Int {
-  chore.heard_by.count(room => {
-    not draft.noise[room].spans.any(other => other.from <= span.to and span.from <= other.to)
-  })
+  chore.heard_by.count(room => not draft.noise[room].touches(span))
 }
