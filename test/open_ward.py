@@ -33,6 +33,6 @@ def processor_seconds(ward):
 if __name__ == "__main__":
     # Both wards have 300 chores. Comparing them keeps the machine's speed out of it.
     along_halls = processor_seconds(make_ward(halls=30))
-    in_one_hall = processor_seconds(make_open_ward(chores=300, rooms=30, workers=20))
+    in_one_hall = processor_seconds(make_open_ward(chores=300, rooms=10, workers=20))
     print(f"{in_one_hall:.0f} s in one hall, and {along_halls:.0f} s along thirty")
-    assert in_one_hall <= 12 * along_halls
+    assert in_one_hall <= 6 * along_halls
