@@ -89,13 +89,16 @@ pub proof fn plan_obeys_file(file: WardFile, night: Night, ward: Ward, slots: [S
 
 spec fn WardFile.declares(self, place: Str) -> Bool { @rooms.has(place) or @places.has(place) }
 
-// A misspelled place would make a chore seem silent, and a worker who's listed twice could be given
-// two chores at once.
+// A misspelled place would make a chore seem silent. A room that's listed twice would seem to hear
+// nothing in one of its rows, and a worker who's listed twice could be given two chores at once.
 spec fn WardFile.has_clear_names(self) -> Bool {
   every chore in @chores {
     every place in chore.at { @declares(place) }
   }
     and every link in @links { @declares(link.between[0]) and @declares(link.between[1]) }
+    and every i in 0..@rooms.size {
+      every j in 0..i { @rooms[i] != @rooms[j] }
+    }
     and every i in 0..@workers.size {
       every j in 0..i { @workers[i].name != @workers[j].name }
     }
