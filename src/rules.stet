@@ -1,7 +1,8 @@
 // What makes a plan one that the ward can carry out, and the check that every plan has to pass.
-import ./ward { Chore, Slot, Ward, Worker }
+import ./ward { Chore, Gap, Slot, Ward, Worker }
 
-// Every chore happens exactly once, on time, and is done by someone who's able and free.
+// Every chore happens exactly once, on time, and is done by someone who's able and free. Every gap
+// is kept.
 pub spec fn keeps_rules(ward: Ward, slots: [Slot]) -> Bool {
   slots.size == ward.chores.size
     and every i in 0..slots.size { is_on_time(ward.chores[i], slots[i].start) }
@@ -14,6 +15,15 @@ pub spec fn keeps_rules(ward: Ward, slots: [Slot]) -> Bool {
         are_apart(ward.chores[i], slots[i], ward.chores[j], slots[j])
       }
     }
+    and every gap in ward.gaps {
+      keeps_gap(ward, gap, slots[gap.first].start, slots[gap.then].start)
+    }
+}
+
+pub spec fn keeps_gap(ward: Ward, gap: Gap, first_start: Int, then_start: Int) -> Bool {
+  first_end = first_start + ward.chores[gap.first].minutes
+  first_end + gap.at_least <= then_start
+    and if gap.at_most is some(most) { then_start <= first_end + most } else { true }
 }
 
 pub spec fn is_on_time(chore: Chore, start: Int) -> Bool {
@@ -52,6 +62,12 @@ pub fn is_valid(ward: Ward, slots: [Slot]) -> Bool {
       overlaps = other.start < end and slot.start < other.start + ward.chores[j].minutes
       if overlaps and other.worker == slot.worker { return false }
     }
+  }
+
+  for gap in ward.gaps {
+    minutes = ward.minutes_of(gap, slots)
+    if minutes < gap.at_least { return false }
+    if gap.at_most is some(most) and minutes > most { return false }
   }
 
   true

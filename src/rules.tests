@@ -53,3 +53,18 @@ test "no chore is left out or done twice" {
   expect not is_valid(two_chores(), [linen])
   expect not is_valid(two_chores(), [linen, bins, Slot { start: 80, worker: ben }])
 }
+
+// Linen is from 60 to 70. Ben does the bins, so that only the gap can rule a start out.
+fn starts_for_bins(gap: Gap) -> List<Int> {
+  ward = Ward { ..two_chores(), gaps: [gap] }
+  List
+    .filled_by(51, n => 40 + n)
+    .filter(start => { is_valid(ward, [linen, Slot { start, worker: ben }]) })
+}
+
+test "a gap runs from one chore's end to the other's start, and includes both its limits" {
+  expect starts_for_bins(Gap { first: 0, then: 1, at_least: 5, at_most: 7 }) == [75, 76, 77]
+  expect starts_for_bins(Gap { first: 0, then: 1, at_least: 18 }) == [88, 89, 90]
+  expect starts_for_bins(Gap { first: 0, then: 1, at_most: 0 }) == [70]
+  expect starts_for_bins(Gap { first: 1, then: 0, at_most: 2 }) == [48, 49, 50]
+}

@@ -50,12 +50,24 @@ pub fn Worker.has_skill_for(self, chore: Chore) -> Bool {
   @skills.has(skill)
 }
 
+// The minutes that may pass from the end of the chore `first` to the start of the chore `then`.
+// Both are positions in the ward's chores.
+pub data Gap { first: Size, then: Size, at_least: Minute = 0, at_most: Minute? = none }
+
 pub data Ward {
   night_minutes: Length,
   rooms: List<Text>,
   workers: List<Worker>,
   chores: List<Chore>,
-} where not rooms.is_empty()
+  gaps: List<Gap> = [],
+}
+  where not rooms.is_empty()
+    and every gap in gaps { gap.first < chores.size and gap.then < chores.size }
+
+// How long the gap is under a plan. It's negative if the chores overlap or are in the wrong order.
+pub fn Ward.minutes_of(self, gap: Gap, slots: [Slot]) -> Int {
+  slots[gap.then].start - (slots[gap.first].start + @chores[gap.first].minutes)
+}
 
 // When a chore starts, and who does it. A plan is a list of these, in the order of the ward's
 // chores.
