@@ -1,6 +1,6 @@
 // Makes wards for tests.
 import random { Rng }
-import ./ward { Chore, Length, Span, Timing, Ward, Worker }
+import ./ward { Chore, Gap, Length, Span, Timing, Ward, Worker }
 
 pub data Shape {
   night_minutes: Length,
@@ -55,4 +55,18 @@ fn random_timing(edit rng: Rng, minutes: Int, night_minutes: Int) -> Timing {
   length = rng.between(max(minutes, night_minutes / 5), night_minutes)
   from = rng.between(0, night_minutes - length)
   :window(Span { from, to: from + length })
+}
+
+// Its gaps are drawn with no regard to its windows or to one another, so they often clash.
+pub fn tangled_ward(seed: Int, shape: Shape) -> Ward {
+  var rng = random.stream(seed, 1)
+  gaps = List.filled_by(rng.between(1, shape.chores), _ => {
+    first = rng.below(shape.chores)
+    then = (first + rng.between(1, shape.chores - 1)) % shape.chores
+    at_least = rng.below(shape.longest_chore)
+    at_most = at_least + rng.below(shape.longest_chore)
+    Gap { first, then, at_least, at_most: if rng.chance(0.5) { at_most } else { none } }
+  })
+
+  Ward { ..random_ward(seed, shape), gaps }
 }

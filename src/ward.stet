@@ -37,6 +37,14 @@ pub fn Chore.latest_start(self) -> Int {
   }
 }
 
+// The chore with its window cut down to those starts. A fixed chore has only the one.
+pub fn Chore.narrowed(self, earliest: Int, latest: Int) -> Chore {
+  require @earliest_start() <= earliest <= latest <= @latest_start()
+
+  if @timing is :fixed(_) { return self }
+  Chore { ..self, timing: :window(Span { from: earliest, to: latest + @minutes }) }
+}
+
 pub fn Chore.span_from(self, start: Minute) -> Span { Span { from: start, to: start + @minutes } }
 
 pub data Worker {
