@@ -11,8 +11,6 @@ pub fn ties(ward: Ward) -> List<List<Tie>> {
   for gap in ward.gaps {
     minutes = ward.chores[gap.first].minutes
     least = minutes + gap.at_least
-
-    // No night is as long.
     most = minutes + (gap.at_most else minutes_per_day - 1)  // No night is longer.
     found[gap.first].push(Tie { other: gap.then, least, most })
     found[gap.then].push(Tie { other: gap.first, least: -most, most: -least })

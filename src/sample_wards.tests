@@ -15,6 +15,7 @@ pub data Shape {
 // This is small enough to try every plan.
 pub const tiny = Shape { night_minutes: 16, longest_chore: 3, rooms: 3, workers: 2, chores: 4 }
 pub const usual = Shape { night_minutes: 480, longest_chore: 20, rooms: 12, workers: 4, chores: 40 }
+pub const short_staffed = Shape { ..usual, workers: 2, chores: 20 }
 
 // Breaks often overlap here, and a chore often only just fits.
 pub const cramped = Shape { ..tiny, workers: 3, chores: 7, breaks_each: 3, skills_each: 2 }
@@ -69,4 +70,28 @@ pub fn tangled_ward(seed: Int, shape: Shape) -> Ward {
   })
 
   Ward { ..random_ward(seed, shape), gaps }
+}
+
+// Its gaps are drawn around one timing, so they never clash, though the staff may not manage them.
+pub fn tied_ward(seed: Int, shape: Shape) -> Ward {
+  ward = random_ward(seed, shape)
+  var rng = random.stream(seed, 1), gaps = List<Gap>()
+  starts = ward.chores.map(chore => rng.between(chore.earliest_start(), chore.latest_start()))
+  for first, chore in ward.chores {
+    for then, start in starts {
+      minutes = start - (starts[first] + chore.minutes)
+      if not (0 <= minutes <= shape.night_minutes / 3) or rng.below(shape.chores) >= 3 { continue }
+
+      at_least = max(minutes - rng.below(shape.longest_chore), 0)
+      at_most = minutes + rng.below(shape.longest_chore)
+      gaps.push(Gap {
+        first,
+        then,
+        at_least,
+        at_most: if rng.chance(0.7) { at_most } else { none },
+      })
+    }
+  }
+
+  Ward { ..ward, gaps }
 }
