@@ -1,6 +1,7 @@
 // The new plan beside the old one. Neither Python nor the search is proved, so their plans are
 // checked here, and the claims say that no Comparison can skip those checks.
-import tasks
+import ./careful_staff
+import ./narrowing
 import ./old_module { OldModule, WrongAnswer }
 import ./quiet
 import ./rules
@@ -72,14 +73,15 @@ pub fn Comparison.for_ward(ward: Ward, effort: Effort) -> Comparison {
   // A ward that had a timetable under the old module isn't left without one.
   claim if fails NoTimetable { OldModule.earliest_plan returned none }
 
-  old_slots = tasks.isolated(() => OldModule.earliest_plan(ward.chores, ward.workers))
+  narrowed = narrowing.narrowed(ward)
+  old_slots = careful_staff.old_plan(narrowed)
   var old_plan: Plan? = none, start: List<Slot?> = List.filled(ward.chores.size, none)
   if old_slots is some(slots) {
     old_plan = Plan.checked(ward, slots) else fail WrongAnswer.plan
     start = slots.map(slot => some(slot))
   }
 
-  found = search.improve(ward, start, effort)
+  found = search.improve(narrowed, start, effort)
   if found.has(none) { fail NoTimetable { left_out: names_left_out(ward, found) } }
   Comparison.of(ward, old_plan, found.filter_map(slot => slot))
 }

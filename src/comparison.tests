@@ -1,5 +1,6 @@
-import ./sample_wards { cramped, random_ward, tiny, usual }
-import ./ward { Chore, Length, Minute, Worker }
+import ./narrowing { Clash }
+import ./sample_wards { cramped, random_ward, tied_ward, tiny, usual }
+import ./ward { Chore, Gap, Length, Minute, Worker }
 
 const quick = Effort { attempts: 1, moves: 1_000 }
 
@@ -51,15 +52,34 @@ test "every chore that's left out is named" {
   expect Comparison.for_ward(ward, quick) fails NoTimetable { left_out: ["Bins", "Linen"] }
 }
 
+test "both plans keep a gap" {
+  ward = Ward { ..bins_and_linen(), gaps: [Gap { first: 1, then: 0, at_least: 5 }] }
+  comparison = Comparison.for_ward(ward, quick)
+  expect comparison.old_plan.map(plan => plan.slots.map(slot => slot.start)) == [75, 60]
+  expect comparison.new_plan.slots.map(slot => slot.start) == [90, 75]
+}
+
+test "gaps that no timing could keep are a clash, and not a want of staff" {
+  ward = Ward { ..bins_and_linen(), workers: [], gaps: [Gap { first: 1, then: 0, at_least: 21 }] }
+  expect Comparison.for_ward(ward, quick) fails Clash { chores: ["Bins", "Linen"] }
+}
+
 test "a night with no chores is quiet throughout" {
   expect Comparison.for_ward(one_room([]), quick).new_plan.least_quiet() == 100
 }
 
 // This is the spec, checked minute by minute without the program's own helpers.
 test "every promise holds, on wards that are tiny, cramped or of the usual size" (seed: Int) {
-  ward = random_ward(seed, each(tiny, cramped, usual))
+  shape = each(tiny, cramped, usual)
+  ward = each(random_ward(seed, shape), tied_ward(seed, shape))
+  old_answer = if ward.gaps.is_empty() {
+    OldModule.earliest_plan(ward.chores, ward.workers)
+  } else {
+    careful_staff.old_plan(narrowing.narrowed(ward))
+  }
+
   comparison = Comparison.for_ward(ward, quick) catch NoTimetable(_) {
-    expect OldModule.earliest_plan(ward.chores, ward.workers) is none
+    expect old_answer is none
     return
   }
 
@@ -81,9 +101,17 @@ test "every promise holds, on wards that are tiny, cramped or of the usual size"
   }
 
   expect comparison.new_plan.quiet.map(span => span.to - span.from) == longest_silences(ward, slots)
-  old_slots = OldModule.earliest_plan(ward.chores, ward.workers) else return
-  expect comparison.old_plan?.slots == old_slots
+  expect keeps_gaps(ward, slots)
+  old_slots = old_answer else return
+  expect comparison.old_plan?.slots == old_slots and keeps_gaps(ward, old_slots)
   expect longest_silences(ward, slots).sorted() >= longest_silences(ward, old_slots).sorted()
+}
+
+fn keeps_gaps(ward: Ward, slots: [Slot]) -> Bool {
+  ward.gaps.all(gap => {
+    first_end = slots[gap.first].start + ward.chores[gap.first].minutes
+    gap.at_least <= slots[gap.then].start - first_end <= (gap.at_most else 1439)
+  })
 }
 
 fn longest_silences(ward: Ward, slots: [Slot]) -> List<Int> {

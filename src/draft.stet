@@ -1,9 +1,11 @@
 // A plan that's being worked on. Chores can be lifted out of it and put back elsewhere.
 import ./diary { Diary, Gaps }
+import ./narrowing { Tie }
 import ./ward { Slot, Span, Ward }
 
 pub type Draft {
   pub readonly ward: read Ward,
+  pub readonly ties: List<List<Tie>>,  // One list for each chore.
   pub readonly slots: List<Slot?>,
   pub readonly busy: List<Diary>,   // One for each worker.
   pub readonly noise: List<Diary>,  // One for each room.
@@ -16,6 +18,7 @@ pub fn Draft.new(ward: Ward, slots: [Slot?]) -> Draft {
   empty = Diary.new(ward.night_minutes)
   var draft = Draft {
     ward,
+    ties: narrowing.ties(ward),
     slots: List.filled(slots.size, none),
     busy: List.filled(ward.workers.size, empty),
     noise: List.filled(ward.rooms.size, empty),
@@ -54,14 +57,22 @@ pub fn Draft.lift(edit self, chore: Size) {
   }
 }
 
-// Visits each stretch of the chore's window in which a worker with the skill has time to do it.
+// Visits each stretch of the chore's window in which a worker with the skill has time to do it,
+// and which keeps its gaps to the chores that are in the plan.
 pub fn Draft.each_opening(self, chore: Size, visit: fn(Size, Span)) {
   wanted = @ward.chores[chore]
+  var earliest = wanted.earliest_start(), latest = wanted.latest_start()
+  for tie in @ties[chore] {
+    other = @slots[tie.other] else continue
+    earliest = max(earliest, other.start - tie.most)
+    latest = min(latest, other.start - tie.least)
+  }
+
   for i, worker in @ward.workers {
     if not worker.has_skill_for(wanted) { continue }
     @busy[i].each_gap(gap => {
-      from = max(gap.from, wanted.earliest_start())
-      to = min(gap.to, wanted.latest_start() + wanted.minutes)
+      from = max(gap.from, earliest)
+      to = min(gap.to, latest + wanted.minutes)
       if to - from >= wanted.minutes { visit(i, Span { from, to }) }
     })
   }

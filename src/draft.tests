@@ -1,12 +1,13 @@
 import random
 import ./quiet
 import ./rules
-import ./sample_wards { cramped, random_ward, tiny }
+import ./sample_wards { cramped, random_ward, tied_ward, tiny }
 
 test "lifting chores and putting them in openings keeps the rules and the rooms' quiet" (
   seed: Int,
 ) {
-  ward = random_ward(seed, each(tiny, cramped))
+  shape = each(tiny, cramped)
+  ward = each(random_ward(seed, shape), tied_ward(seed, shape))
   var rng = random.new(seed), draft = Draft.new(ward, List.filled(ward.chores.size, none))
   for _ in 0..20 {
     chore = rng.below(ward.chores.size)

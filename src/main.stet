@@ -7,6 +7,7 @@ import io
 import system
 import tasks
 import ./comparison { Comparison, NoTimetable }
+import ./narrowing { Clash }
 import ./old_module { WrongAnswer }
 import ./report { report }
 import ./search { Effort }
@@ -54,6 +55,7 @@ fn main() -> u8 {
     return match e {
       io.Error(failure) => stop(:bad_input, "{failure}")
       Mistake(mistake) => stop(:bad_input, mistake.message)
+      Clash(clash) => stop(:bad_input, "{clash}")
       NoTimetable(failure) => stop(:no_timetable, "{failure}")
       WrongAnswer(answer) => stop(:old_module_failed, "the old module is wrong: {answer.message}")
       glue.LibraryError(failure) => stop(:old_module_failed, "the old module failed: {failure}")

@@ -23,13 +23,13 @@ fn earliest_starts_asked() -> List<List<Int>> {
 }
 
 test "the module is asked once if its plan keeps the gaps" {
-  slots = keeping_gaps(sweep_and_mop(Gap { first: 0, then: 1, at_least: 5 })) else []
+  slots = old_plan(sweep_and_mop(Gap { first: 0, then: 1, at_least: 5 })) else []
   expect slots.map(slot => slot.start) == [0, 60]
   expect earliest_starts_asked() == [[0, 15]]
 }
 
 test "a gap that's too long raises the earlier chore, and one that's too short the later" {
-  slots = keeping_gaps(sweep_and_mop(Gap { first: 0, then: 1, at_least: 5, at_most: 20 })) else []
+  slots = old_plan(sweep_and_mop(Gap { first: 0, then: 1, at_least: 5, at_most: 20 })) else []
   expect slots.map(slot => slot.start) == [60, 75]
   expect earliest_starts_asked() == [[0, 15], [30, 15], [30, 75]]
 }
@@ -37,14 +37,14 @@ test "a gap that's too long raises the earlier chore, and one that's too short t
 test "there's no old plan if the module gives up when it's asked again" {
   ward = sweep_and_mop(Gap { first: 0, then: 1, at_most: 20 })
   chores: List<Chore> = [chore("Sweep", 0, 60), chore("Mop", 10, 70)]
-  expect keeping_gaps(Ward { ..ward, chores }) is none
+  expect old_plan(Ward { ..ward, chores }) is none
   expect earliest_starts_asked() == [[0, 10], [30, 10]]
 }
 
 test "a module that ignores a raised start is wrong, and isn't asked forever" {
   slots: List<Slot> = [Slot { start: 0, worker: 0 }, Slot { start: 60, worker: 0 }]
   for _ in 0..2 { OldModule.earliest_plan.answer_next(slots) }
-  expect keeping_gaps(sweep_and_mop(Gap { first: 0, then: 1, at_most: 20 })) fails WrongAnswer.plan
+  expect old_plan(sweep_and_mop(Gap { first: 0, then: 1, at_most: 20 })) fails WrongAnswer.plan
 }
 
 // Steps 2 and 3 as NOTES.md words them. A start is raised a minute at a time until it would do.
@@ -84,7 +84,7 @@ test "the module is asked just what a plain model asks it, and the old plan is t
   seed: Int,
 ) {
   ward = narrowing.narrowed(tied_ward(seed, each(tiny, short_staffed, usual)))
-  slots = keeping_gaps(ward)
+  slots = old_plan(ward)
   asked = OldModule.earliest_plan.calls.map(call => call.args.chores)
   expect slots == plain_old_plan(ward)
   expect OldModule.earliest_plan.calls.map(call => call.args.chores) == asked + asked
@@ -95,7 +95,7 @@ test "many short-staffed wards get an old plan only by asking again and again, a
   var asked_again = 0, without_plan = 0
   for seed in 0..100 {
     calls = OldModule.earliest_plan.calls.size
-    if keeping_gaps(narrowing.narrowed(tied_ward(seed, short_staffed))) is none {
+    if old_plan(narrowing.narrowed(tied_ward(seed, short_staffed))) is none {
       without_plan += 1
     } else if OldModule.earliest_plan.calls.size > calls + 2 {
       asked_again += 1

@@ -6,7 +6,7 @@ import ./ward { Gap, Slot, Ward }
 
 // Asks again, with later starts, until a plan keeps every gap. Returns none if the module gives up,
 // or a chore is left with no start. The ward's windows should have been narrowed first.
-pub fn keeping_gaps(ward: Ward) -> List<Slot>? {
+pub fn old_plan(ward: Ward) -> List<Slot>? {
   var asked = Ward { ..ward, gaps: [] }
   loop {
     slots = try tasks.isolated(() => OldModule.earliest_plan(asked.chores, asked.workers))
