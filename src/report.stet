@@ -1,4 +1,4 @@
-// Lays out the timetable, and each room's longest quiet under both plans.
+// Lays out the timetable, the order of chores, and each room's longest quiet under both plans.
 import unicode
 import ./clock { Night }
 import ./comparison { Comparison }
@@ -6,13 +6,13 @@ import ./running_order
 import ./ward { Span }
 
 pub fn report(night: Night, comparison: Comparison) -> Text {
-  [
+  var parts: List<Text> = [
     "Timetable for the night, {night.period}\n",
     timetable(night, comparison),
-    "Longest unbroken quiet\n",
-    quiet_table(night, comparison),
-    verdict(comparison),
-  ].join("\n")
+  ]
+  if not comparison.ward.gaps.is_empty() { parts += ["Order of chores\n", order_table(comparison)] }
+  parts += ["Longest unbroken quiet\n", quiet_table(night, comparison), verdict(comparison)]
+  parts.join("\n")
 }
 
 // A blank line separates the bursts. Within one, some chore is always going on.
@@ -37,6 +37,22 @@ fn timetable(night: Night, comparison: Comparison) -> Text {
       } else {
         chore.heard_by.map(room => ward.rooms[room]).join(", ")
       },
+    ])
+  }
+
+  unicode.format_table(rows, [])
+}
+
+fn order_table(comparison: Comparison) -> Text {
+  ward = comparison.ward
+  var rows: List<List<Text>> = [["First", "Then", "Gap", "Allowed"]]
+  for gap in ward.gaps {
+    least = duration(gap.at_least)
+    rows.push([
+      ward.chores[gap.first].name,
+      ward.chores[gap.then].name,
+      duration(ward.minutes_of(gap, comparison.new_plan.slots)),
+      if gap.at_most is some(most) { "{least} to {duration(most)}" } else { "{least} or more" },
     ])
   }
 

@@ -1,9 +1,9 @@
 import random
 import ./clock { Period, Time }
 import ./comparison { NoTimetable, Plan }
-import ./sample_wards { cramped, random_ward, tiny, usual }
+import ./sample_wards { cramped, random_ward, tied_ward, tiny, usual }
 import ./search { Effort }
-import ./ward { Minute, Ward }
+import ./ward { Gap, Minute, Ward }
 import ./ward_file { Mistake }
 
 expect change(-65) == "-1h 05m" and change(0) == "none" and change(5) == "+0h 05m"
@@ -18,6 +18,11 @@ fn Model.lines(self) -> List<List<Text>> {
     ["Time", "Chore", "Worker", "Old start", "Heard in"],
   ]
   lines += @chore_lines()
+  if @ward.gaps.size > 0 {
+    lines += [[], ["Order of chores"], [], ["First", "Then", "Gap", "Allowed"]]
+  }
+
+  for gap in @ward.gaps { lines.push(@gap_line(gap)) }
   lines += [[], ["Longest unbroken quiet"], [], ["Room", "Old plan", "New plan", "Change"]]
   for room in 0..@ward.rooms.size { lines.push(@room_line(room)) }
   lines + [[], [@last_line()]]
@@ -54,6 +59,17 @@ fn Model.chore_line(self, i: Int, start: Int, worker: Int) -> List<Text> {
     "Worker {worker}",
     @old_plan.map(plan => @clock(plan.slots[i].start)) else "-",
     if rooms == "" { "-" } else { rooms },
+  ]
+}
+
+fn Model.gap_line(self, gap: Gap) -> List<Text> {
+  first_end = @new_plan.slots[gap.first].start + @ward.chores[gap.first].minutes
+  limit = gap.at_most.map(most => "to {hours(most)}") else "or more"
+  [
+    "Chore {gap.first}",
+    "Chore {gap.then}",
+    hours(@new_plan.slots[gap.then].start - first_end),
+    "{hours(gap.at_least)} {limit}",
   ]
 }
 
@@ -105,7 +121,8 @@ test "the report says just what the plans do, whenever the night begins" (
   seed: Int,
   begins: Minute,
 ) {
-  ward = random_ward(seed, each(tiny, cramped, usual))
+  shape = each(tiny, cramped, usual)
+  ward = each(random_ward(seed, shape), tied_ward(seed, shape))
   comparison = Comparison.for_ward(ward, Effort { attempts: 1, moves: 200 }) catch NoTimetable(_) {
     return
   }
