@@ -4,7 +4,7 @@ import unicode
 import ./clock { Night, Period, Time }
 import ./old_module { Decibels, Floor, Link, Noise }
 import ./rules
-import ./ward { Chore, Length, Minute, Slot, Timing, Ward, Worker }
+import ./ward { Chore, Gap, Length, Minute, Slot, Timing, Ward, Worker }
 
 type Name = Text where not appearance(it).is_empty(), "can't be blank"
 type Names = List<Name> where not it.is_empty(), "can't be empty"
@@ -31,7 +31,10 @@ data ChoreEntry {
   window: Period?,
   fixed: Time?,
   skill: Text?,
+  after: List<AfterEntry> = [],
 }
+
+data AfterEntry { chore: Text, at_least: Minute = 0, at_most: Minute? }
 
 WardFile is Json
 
@@ -58,9 +61,10 @@ pub fn parse(source: [u8]) -> (Night, Ward) {
   night = Night { period: file.night }
   workers = file.workers.map(entry => entry.worker(night))
   var chores = file.chores.map(entry => entry.chore(night))
+  gaps = file.gaps()
   for i, rooms in file.rooms_hearing_each_chore() { chores[i].heard_by = rooms }
 
-  (night, Ward { night_minutes: file.night.minutes(), rooms: file.rooms, workers, chores })
+  (night, Ward { night_minutes: file.night.minutes(), rooms: file.rooms, workers, chores, gaps })
 }
 
 // The ward has the file's night, rooms, workers and chores, with none added or left out.
@@ -177,6 +181,30 @@ fn distinct(names: [Name], kind: Str) -> Set<Text> {
   }
 
   spellings
+}
+
+fn WardFile.gaps(self) -> List<Gap> {
+  var positions = Map<Text, Size>(), gaps = List<Gap>()
+  for i, chore in @chores { positions[chore.name] = i }
+
+  for then, chore in @chores {
+    var named = Set<Size>()
+    for entry in chore.after {
+      first = positions.get(entry.chore)
+        else fail chore.mistake("is after \"{entry.chore}\", which isn't in chores")
+      if first == then { fail chore.mistake("can't be after itself") }
+      if not named.add(first) { fail chore.mistake("is after \"{entry.chore}\" twice") }
+      if entry.at_most is some(most) and entry.at_least > most {
+        fail chore.mistake(
+          "is after \"{entry.chore}\" by at least {entry.at_least} minutes, but at most {most}"
+        )
+      }
+
+      gaps.push(Gap { first, then, at_least: entry.at_least, at_most: entry.at_most })
+    }
+  }
+
+  gaps
 }
 
 // The floor plan is the file's, and each noise is a chore's, from all of its places.

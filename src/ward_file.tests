@@ -147,6 +147,37 @@ test "a value that's out of range is named" {
   expect complaint(`"Ben"`, `" "`) == `"workers[1].name": can't be blank`
 }
 
+// Linen comes before Drip in the file.
+fn linen_after(entries: Str) -> Text { `"minutes": 15, "after": [` + entries + "]" }
+
+fn complaint_about_after(entries: Str) -> Text { complaint(`"minutes": 15`, linen_after(entries)) }
+
+test "an entry may name a chore that's listed earlier or later, and the file's order is kept" {
+  source = sample
+    .replace(`"minutes": 15`, linen_after(`{"chore": "Drip"}`))
+    .replace(`"fixed"`, `"after": [{"chore": "Linen", "at_least": 45, "at_most": 90}], "fixed"`)
+  expect parse(source).1.gaps
+    == [Gap { first: 1, then: 0 }, Gap { first: 0, then: 1, at_least: 45, at_most: 90 }]
+}
+
+test "a mistaken entry is refused, with the name of the chore that has it" {
+  unknown = each("Mop", "drip", "Drip ", "Drip (fixed)", "")
+  expect complaint_about_after(`{"chore": "` + unknown + `"}`)
+    == "chore \"Linen\" is after \"{unknown}\", which isn't in chores"
+  expect complaint_about_after(`{"chore": "Linen"}`) == `chore "Linen" can't be after itself`
+  expect complaint_about_after(`{"chore": "Drip"}, {"chore": "Drip", "at_most": 5}`)
+    == `chore "Linen" is after "Drip" twice`
+  expect complaint_about_after(`{"chore": "Drip", "at_least": 6, "at_most": 5}`)
+    == `chore "Linen" is after "Drip" by at least 6 minutes, but at most 5`
+}
+
+test "a gap's limits are whole numbers from 0 to 1439" {
+  entry = `{"chore": "Drip", ` + each(`"at_least"`, `"at_most"`)
+  expect complaint_about_after(entry + each(": 0}", ": 1439}")) == "nothing"
+  expect complaint_about_after(entry + each(": -1}", ": 1440}", ": 1.5}", `: "5"}`))
+    .starts_with(`"chores[0].after[0].at_`)
+}
+
 test "an answer from Python that doesn't fit the ward is refused" {
   answer: List<List<Size>> = each([[0]], [[0], [2]])
   OldModule.rooms_hearing.answer_next(answer)
