@@ -1,24 +1,101 @@
-// Chooses where in a draft one chore would do least harm.
+// Chooses where in a draft each lifted chore would do least harm.
 import random { Rng }
 import ./draft { Draft }
+import ./leeway { Group, Leeway, Run }
 import ./ward { Chore, Slot, Span }
 
 // A stretch that the search is trying to clear, for one room or else for the whole ward.
 pub data Hush { span: Span, room: Size? }
 
 pub fn Hush.is_broken_by(self, chore: Chore, start: Int) -> Bool {
-  if not chore.span_from(start).overlaps(@span) { return false }
+  chore.span_from(start).overlaps(@span) and @applies_to(chore)
+}
+
+fn Hush.applies_to(self, chore: Chore) -> Bool {
   room = @room else return true
   chore.heard_by.has(room)
 }
 
-// Returns none if no worker has time for the chore, which must have been lifted from the draft.
-pub fn least_harmful_slot(draft: Draft, index: Size, hush: Hush, edit rng: Rng) -> Slot? {
+// Lifts the chores and puts them back in that order, except that those which are tied go back one
+// after another. A chore that no worker has time for stays out.
+pub fn rearrange(edit draft: Draft, chores: [Size], hush: Hush, edit rng: Rng) {
+  groups = tied_groups(draft, chores, edit rng)
+  for chore in chores { draft.lift(chore) }
+  for chore in chores {
+    if draft.ties[chore].is_empty() {
+      put_back_alone(edit draft, chore, hush, edit rng)
+    } else if groups.get(chore) is some(group) {
+      put_back_together(edit draft, group, hush, edit rng)
+    }
+  }
+}
+
+// Returns each group of tied chores under the one of them that comes first. Some groups keep their
+// present shape, since the staff are known to manage it, and it may be hard to find again.
+fn tied_groups(draft: Draft, chores: [Size], edit rng: Rng) -> Map<Size, Group> {
+  var groups = Map<Size, Group>()
+  var waiting = Set.of(chores.filter(chore => not draft.ties[chore].is_empty()))
+  for chore in chores {
+    if not waiting.swap_remove(chore) { continue }
+    var members: List<Size> = [chore], done = 0
+    while done < members.size {
+      for tie in draft.ties[members[done]] {
+        if waiting.swap_remove(tie.other) { members.push(tie.other) }
+      }
+
+      done += 1
+    }
+
+    if rng.chance(0.5) { rng.shuffle(edit members) }
+    starts = members.filter_map(member => draft.slots[member].map(slot => Int(slot.start)))
+    groups[chore] = if starts.size == members.size and rng.chance(0.3) {
+      Group.rigid(members, starts)
+    } else {
+      Group.flexible(draft, members)
+    }
+  }
+
+  groups
+}
+
+// If it can, the whole group stays out of the hush. Once it's stuck, the rest go back one by one.
+fn put_back_together(edit draft: Draft, group: Group, hush: Hush, edit rng: Rng) {
+  var found = Leeway.of(draft, group, chore => if hush.applies_to(chore) {
+    hush.span
+  } else {
+    none
+  }) else Leeway.of(draft, group, _ => none)
+
+  for member, chore in group.chores {
+    if edit found is some(leeway)
+        and least_harmful_slot(draft, chore, leeway.starts[member], hush, edit rng) is some(slot) {
+      draft.place(chore, slot)
+      if not leeway.settle(group, member, slot.start) { found = none }
+    } else {
+      found = none
+      put_back_alone(edit draft, chore, hush, edit rng)
+    }
+  }
+}
+
+fn put_back_alone(edit draft: Draft, chore: Size, hush: Hush, edit rng: Rng) {
+  any_time = [Run { first: 0, last: draft.ward.night_minutes }]
+  draft.place(chore, least_harmful_slot(draft, chore, any_time, hush, edit rng) else return)
+}
+
+// Returns none if no worker has time for the chore at an allowed start. It must have been lifted.
+fn least_harmful_slot(
+  draft: Draft,
+  index: Size,
+  allowed: [Run],
+  hush: Hush,
+  edit rng: Rng,
+) -> Slot? {
   chore = draft.ward.chores[index]
   starts = promising_starts(draft, chore, hush, edit rng)
   var best: Slot? = none, least_harm = (true, Int.max_value(), 0, 0)
   draft.each_opening(index, (worker, opening) => {
-    each_start_in(opening, chore, starts, start => {
+    each_start_in(opening, chore, allowed, starts, start => {
       span = chore.span_from(start)
       main_harm = (hush.is_broken_by(chore, start), strain(draft, chore, span))
       if main_harm > (least_harm.0, least_harm.1) { return }
@@ -51,13 +128,19 @@ fn promising_starts(draft: Draft, chore: Chore, hush: Hush, edit rng: Rng) -> Li
   starts
 }
 
-// Visits the first and last starts that fit in the opening, and those of `starts` that are between.
-fn each_start_in(opening: Span, chore: Chore, starts: [Int], visit: fn(Int)) {
-  last = opening.to - chore.minutes
-  visit(opening.from)
-  visit(last)
-  for start in starts {
-    if opening.from < start < last { visit(start) }
+// Visits the first and last starts of each allowed run that fit in the opening, and those of
+// `starts` that are between.
+fn each_start_in(opening: Span, chore: Chore, allowed: [Run], starts: [Int], visit: fn(Int)) {
+  for run in allowed {
+    first = max(run.first, opening.from)
+    last = min(run.last, opening.to - chore.minutes)
+    if first > last { continue }
+
+    visit(first)
+    visit(last)
+    for start in starts {
+      if first < start < last { visit(start) }
+    }
   }
 }
 

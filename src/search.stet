@@ -101,11 +101,7 @@ fn Search.try_change(edit self, accepts: fn(Score) -> Bool) -> Int {
   hush = @choose_hush()
   chores = @choose_chores(hush)
   former_slots = chores.map(chore => @draft.slots[chore])
-  for chore in chores { @draft.lift(chore) }
-  for chore in chores {
-    slot = placing.least_harmful_slot(@draft, chore, hush, edit @rng) else continue
-    @draft.place(chore, slot)
-  }
+  placing.rearrange(edit @draft, chores, hush, edit @rng)
 
   score = Score.of(@draft)
   if score < @best.score { @best = Found { slots: @draft.slots, score } }
@@ -159,6 +155,7 @@ fn Search.choose_chores(edit self, hush: Hush) -> List<Size> {
   by_distance.sort_by_int(((distance, _)) => distance)
   for (_, i) in by_distance.first_items(@rng.below(8)) { chosen.push(i) }
   for _ in 0..@rng.between(1, 3) { chosen.push_unique(@rng.below(@ward.chores.size)) }
+  if not @ward.gaps.is_empty() { @add_tied_chores(edit chosen) }
 
   @rng.shuffle(edit chosen)
   if @rng.chance(0.5) {
@@ -166,4 +163,28 @@ fn Search.choose_chores(edit self, hush: Hush) -> List<Size> {
   }
 
   chosen
+}
+
+// Adds the chores whose gaps would stop the chosen ones from moving some random distance, and those
+// that would stop these in turn. It seldom adds many, so that a ward in which everything is tied
+// still gets mostly small changes, but a chain of any length has its chance.
+fn Search.add_tied_chores(edit self, edit chosen: List<Size>) {
+  distance = 1 + @rng.below(1 + @rng.below(@ward.night_minutes))
+  most = chosen.size * 2 * @ward.chores.size / @rng.between(1, @ward.chores.size)
+  var seen = Set.of(chosen), done = 0
+  while done < chosen.size {
+    chore = chosen[done]
+    done += 1
+    for tie in @draft.ties[chore] {
+      if chosen.size >= most { return }
+      other = @ward.chores[tie.other]
+      if other.earliest_start() == other.latest_start() { continue }
+      if @draft.slots[chore] is some(here) and @draft.slots[tie.other] is some(there) {
+        apart = there.start - here.start
+        if tie.least + distance <= apart <= tie.most - distance { continue }
+      }
+
+      if seen.add(tie.other) { chosen.push(tie.other) }
+    }
+  }
 }

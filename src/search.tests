@@ -1,12 +1,17 @@
 import random
+import ./narrowing
 import ./quiet
 import ./rules
-import ./sample_wards { cramped, random_ward, tiny }
-import ./ward { Chore, Timing, Worker }
+import ./sample_wards { cramped, random_ward, tied_ward, tiny }
+import ./ward { Chore, Gap, Timing, Worker }
 
 // Tries every plan, and returns the rooms' longest quiets, shortest first, under the best.
 fn best_possible(ward: Ward, edit slots: List<Slot>) -> List<Int>? {
-  if not rules.is_valid(Ward { ..ward, chores: ward.chores[..slots.size] }, slots) { return none }
+  gaps = ward.gaps.filter(gap => max(gap.first, gap.then) < slots.size)
+  if not rules.is_valid(Ward { ..ward, chores: ward.chores[..slots.size], gaps }, slots) {
+    return none
+  }
+
   if slots.size == ward.chores.size { return sorted_quiet(ward, slots) }
 
   var best: List<Int>? = none
@@ -37,6 +42,13 @@ test "on tiny wards, the search finds the best plan whenever there's any" {
   ward = random_ward(each(0..200), tiny)
   var slots = List<Slot>()
   expect found_from_nothing(ward, Effort { attempts: 2, moves: 2_000 })
+    == best_possible(ward, edit slots)
+}
+
+test "it does so with gaps too" {
+  ward = tied_ward(each(0..200), tiny)
+  var slots = List<Slot>()
+  expect found_from_nothing(narrowing.narrowed(ward), Effort { attempts: 2, moves: 2_000 })
     == best_possible(ward, edit slots)
 }
 
@@ -93,6 +105,42 @@ test "chores that can't lengthen the quiet any more still share a burst" {
 
   slots = improve(ward, [none, none], Effort.for_ward(ward))
   expect slots.filter_map(slot => slot?.start) == [90, 90]
+}
+
+// Ana does chores of ten minutes, from an hour into the night. The room gets most if they come
+// last.
+fn ten_minute_chores(count: Size, gaps: List<Gap>) -> Ward {
+  timing = Timing.window(Span { from: 60, to: 480 })
+  chores = List.filled(count, Chore { name: "Chore", minutes: 10, timing, heard_by: [0] })
+  workers: List<Worker> = [Worker { name: "Ana" }]
+  narrowing.narrowed(Ward { night_minutes: 480, rooms: ["A"], workers, chores, gaps })
+}
+
+// In each, no chore can move far unless all the others do.
+type Knot = chain | interleaved_chains | fan_out | fan_in | chain_with_deadline
+
+fn Knot.gaps(self, count: Size) -> List<Gap> {
+  last = count - 1
+  most = 10 * (count - 2)
+  match self {
+    :chain => List.filled_by(last, i => Gap { first: i, then: i + 1, at_most: 0 })
+    :interleaved_chains =>
+      List.filled_by(count - 2, i => Gap { first: i, then: i + 2, at_least: 10, at_most: 10 })
+    :fan_out => List.filled_by(last, i => Gap { first: 0, then: i + 1, at_most: most })
+    :fan_in => List.filled_by(last, i => Gap { first: i, then: last, at_most: most })
+    :chain_with_deadline => List.filled_by(last, i => Gap { first: i, then: i + 1 })
+      + [Gap { first: 0, then: last, at_most: most }]
+  }
+}
+
+test "chores that are tied by tight gaps move together, and are fitted in with no old plan" {
+  count = each(4, 12, 30)
+  ward = ten_minute_chores(count, each(Knot.all).gaps(count))
+  effort = Effort { attempts: 2, moves: 6_000 }
+  early = List.filled_by(count, i => some(Slot { start: 60 + 10 * i, worker: 0 }))
+  slots = improve(ward, early, effort).filter_map(slot => slot)
+  expect rules.is_valid(ward, slots) and sorted_quiet(ward, slots) == [480 - 10 * count]
+  expect found_from_nothing(ward, effort) == [480 - 10 * count]
 }
 
 // Ranks a plan as NOTES.md does, a minute at a time. The lower rank is the better plan.
