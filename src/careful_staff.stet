@@ -1,14 +1,28 @@
 // The old module knows nothing of order. This gets from it the plan that careful staff would.
 import tasks
+import ./narrowing
 import ./old_module { OldModule, WrongAnswer }
 import ./rules
-import ./ward { Gap, Slot, Ward }
+import ./ward { Chore, Gap, Slot, Ward }
 
-// Asks again, with later starts, until a plan keeps every gap. Returns none if the module gives up,
-// or a chore is left with no start. The ward's windows should have been narrowed first.
+// Asks again, with later starts, until a plan keeps every gap. Returns none if the module gives up.
 pub fn old_plan(ward: Ward) -> List<Slot>? {
+  // The windows have been narrowed, so no raise can take an earliest start past the latest.
+  proved require narrowing.is_timing(ward, ward.chores.map(chore => chore.latest_start()))
+
+  claim if succeeds {
+    any OldModule.earliest_plan(chores, workers) returned answer {
+      result == answer and workers == ward.workers and is_asking_about(ward, chores)
+    }
+  }
+
   var asked = Ward { ..ward, gaps: [] }
   loop {
+    invariant asked.workers == ward.workers and is_asking_about(ward, asked.chores)
+    invariant every i, chore in asked.chores {
+      chore.latest_start() == ward.chores[i].latest_start()
+    }
+
     slots = try tasks.isolated(() => OldModule.earliest_plan(asked.chores, asked.workers))
 
     // A module that ignored the later starts would otherwise be asked forever.
@@ -18,12 +32,24 @@ pub fn old_plan(ward: Ward) -> List<Slot>? {
     if raises.is_empty() { return slots }
 
     for raise in raises {
+      invariant asked.workers == ward.workers and is_asking_about(ward, asked.chores)
+      invariant every i, chore in asked.chores {
+        chore.latest_start() == ward.chores[i].latest_start()
+      }
+
       chore = asked.chores[raise.chore]
       earliest = max(chore.earliest_start(), raise.earliest)
-      if earliest > chore.latest_start() { return none }
+      prove raise.earliest <= chore.latest_start()
       asked.chores[raise.chore] = chore.narrowed(earliest, chore.latest_start())
     }
   }
+}
+
+// They're the ward's chores, and only gaps can have narrowed their windows.
+pub spec fn is_asking_about(ward: Ward, chores: [Chore]) -> Bool {
+  chores.size == ward.chores.size
+    and every i, chore in chores { chore.is_narrowed_from(ward.chores[i]) }
+    and if ward.gaps.is_empty() { chores == ward.chores } else { true }
 }
 
 data Raise { chore: Size, earliest: Int }

@@ -1,7 +1,7 @@
 // The new plan beside the old one. Neither Python nor the search is proved, so their plans are
 // checked here, and the claims say that no Comparison can skip those checks.
 import ./careful_staff
-import ./narrowing
+import ./narrowing { Clash }
 import ./old_module { OldModule, WrongAnswer }
 import ./quiet
 import ./rules
@@ -63,15 +63,28 @@ pub NoTimetable is Shown {
 pub fn Comparison.for_ward(ward: Ward, effort: Effort) -> Comparison {
   claim if succeeds { result.ward == ward }
 
-  // The old plan is Python's for this ward. Without it, the worst-off room is promised nothing.
+  // The old plan is Python's for this ward. Without it, the worst-off room is promised
+  // nothing.
   claim if succeeds {
     any OldModule.earliest_plan(chores, workers) returned answer {
-      chores == ward.chores and workers == ward.workers and result.old_plan?.slots == answer
+      careful_staff.is_asking_about(ward, chores)
+        and workers == ward.workers
+        and result.old_plan?.slots == answer
     }
   }
 
   // A ward that had a timetable under the old module isn't left without one.
-  claim if fails NoTimetable { OldModule.earliest_plan returned none }
+  claim if fails NoTimetable(_) { OldModule.earliest_plan returned none }
+
+  // Gaps are called a clash only if no timing could keep them, and a want of staff only if one
+  // could.
+  claim if fails Clash(_) {
+    every starts: List<Int> { not narrowing.is_timing(ward, starts) }
+  }
+
+  claim if fails NoTimetable(_) {
+    any starts: List<Int> { narrowing.is_timing(ward, starts) }
+  }
 
   narrowed = narrowing.narrowed(ward)
   old_slots = careful_staff.old_plan(narrowed)

@@ -1,5 +1,16 @@
 // Works out the starts that windows, fixed times and gaps together allow, staff aside.
-import ./ward { Ward, minutes_per_day }
+import ./rules
+import ./ward { Gap, Ward, minutes_per_day }
+
+// A start for each chore, which keeps every window, fixed time and gap. The staff don't come into
+// it.
+pub spec fn is_timing(ward: Ward, starts: [Int]) -> Bool {
+  starts.size == ward.chores.size
+    and every i in 0..starts.size { rules.is_on_time(ward.chores[i], starts[i]) }
+    and every gap in ward.gaps {
+      rules.keeps_gap(ward, gap, starts[gap.first], starts[gap.then])
+    }
+}
 
 // A gap as one of its chores sees it: `other` starts from `least` to `most` minutes after this one
 // does. Those are negative if the other comes first.
@@ -7,16 +18,38 @@ pub data Tie { other: Size, least: Int, most: Int }
 
 // Returns each chore's ties.
 pub fn ties(ward: Ward) -> List<List<Tie>> {
+  claim result.size == ward.chores.size
+  claim every chore, own in result {
+    every tie in own {
+      any gap in ward.gaps {
+        (chore == gap.first and tie == forward(ward, gap))
+          or (chore == gap.then and tie == backward(ward, gap))
+      }
+    }
+  }
+
+  claim every gap in ward.gaps {
+    result[gap.first].has(forward(ward, gap)) and result[gap.then].has(backward(ward, gap))
+  }
+
   var found = List.filled(ward.chores.size, List<Tie>())
   for gap in ward.gaps {
-    minutes = ward.chores[gap.first].minutes
-    least = minutes + gap.at_least
-    most = minutes + (gap.at_most else minutes_per_day - 1)  // No night is longer.
-    found[gap.first].push(Tie { other: gap.then, least, most })
-    found[gap.then].push(Tie { other: gap.first, least: -most, most: -least })
+    found[gap.first].push(forward(ward, gap))
+    found[gap.then].push(backward(ward, gap))
   }
 
   found
+}
+
+fn forward(ward: Ward, gap: Gap) -> Tie {
+  minutes = ward.chores[gap.first].minutes
+  longest = gap.at_most else minutes_per_day - 1  // No night is longer.
+  Tie { other: gap.then, least: minutes + gap.at_least, most: minutes + longest }
+}
+
+fn backward(ward: Ward, gap: Gap) -> Tie {
+  tie = forward(ward, gap)
+  Tie { other: gap.first, least: -tie.most, most: -tie.least }
 }
 
 // No timing of these chores keeps their windows, their fixed times and the gaps between them.
@@ -36,6 +69,64 @@ data Cause { chore: Size, minutes: Int }
 pub fn narrowed(ward: Ward) -> Ward {
   require ward.chores.all(chore => chore.earliest_start() <= chore.latest_start())
 
+  // A clash is reported only if there's no timing.
+  claim if fails {
+    every starts: List<Int> { not is_timing(ward, starts) }
+  }
+
+  // Only the windows change, and no timing is lost.
+  claim if succeeds {
+    result.night_minutes == ward.night_minutes
+      and result.rooms == ward.rooms
+      and result.workers == ward.workers
+      and result.gaps == ward.gaps
+      and result.chores.size == ward.chores.size
+      and every i, chore in result.chores { chore.is_narrowed_from(ward.chores[i]) }
+      and every starts: List<Int> {
+        if is_timing(ward, starts) { is_timing(result, starts) }
+      }
+  }
+
+  claim if succeeds and ward.gaps.is_empty() { result.chores == ward.chores }
+
+  // No window could be narrower, since a timing starts every chore at its earliest, and another at
+  // its latest.
+  claim if succeeds {
+    is_timing(ward, result.chores.map(chore => chore.earliest_start()))
+      and is_timing(ward, result.chores.map(chore => chore.latest_start()))
+  }
+
+  (earliest, latest) = start_limits(ward)
+  chores = List.filled_by(ward.chores.size, i => ward.chores[i].narrowed(earliest[i], latest[i]))
+  Ward { ..ward, chores }
+}
+
+spec fn bound_all_timings(ward: Ward, earliest: [Int], latest: [Int]) -> Bool {
+  earliest.size == ward.chores.size
+    and latest.size == ward.chores.size
+    and every starts: List<Int> {
+      if is_timing(ward, starts) {
+        every i in 0..starts.size { earliest[i] <= starts[i] <= latest[i] }
+      }
+    }
+}
+
+spec fn is_settled(earliest: [Int], latest: [Int], chore: Int, tie: Tie) -> Bool {
+  earliest[chore] + tie.least <= earliest[tie.other]
+    and latest[chore] + tie.most >= latest[tie.other]
+}
+
+// Returns each chore's earliest start in any timing, and its latest.
+fn start_limits(ward: Ward) -> (List<Int>, List<Int>) {
+  proved require ward.chores.all(chore => chore.earliest_start() <= chore.latest_start())
+  claim if fails {
+    every starts: List<Int> { not is_timing(ward, starts) }
+  }
+
+  claim if succeeds { bound_all_timings(ward, result.0, result.1) }
+  claim if succeeds { is_timing(ward, result.0) }
+  claim if succeeds { is_timing(ward, result.1) }
+
   all_ties = ties(ward)
   var earliest = ward.chores.map(chore => chore.earliest_start())
   var latest = ward.chores.map(chore => chore.latest_start())
@@ -45,7 +136,28 @@ pub fn narrowed(ward: Ward) -> Ward {
   var pending = Deque<Size>()
   for chore in 0..ward.chores.size { pending.push_back(chore) }
   while pending.pop_front() is some(chore) {
-    for tie in all_ties[chore] {
+    invariant bound_all_timings(ward, earliest, latest)
+    invariant every i, job in ward.chores {
+      job.earliest_start() <= earliest[i] <= job.latest_start() and latest[i] <= job.latest_start()
+    }
+
+    invariant every i in 0..ward.chores.size {
+      pending.items().has(i) or every tie in all_ties[i] { is_settled(earliest, latest, i, tie) }
+    }
+
+    for at, tie in all_ties[chore] {
+      invariant bound_all_timings(ward, earliest, latest)
+      invariant every i, job in ward.chores {
+        job.earliest_start() <= earliest[i] <= job.latest_start()
+          and latest[i] <= job.latest_start()
+      }
+
+      invariant every i in 0..ward.chores.size {
+        pending.items().has(i) or every k, seen in all_ties[i] {
+          (i == chore and k >= at) or is_settled(earliest, latest, i, seen)
+        }
+      }
+
       from = earliest[chore] + tie.least
       to = latest[chore] + tie.most
       if from <= earliest[tie.other] and to >= latest[tie.other] { continue }
@@ -58,8 +170,7 @@ pub fn narrowed(ward: Ward) -> Ward {
     }
   }
 
-  chores = List.filled_by(ward.chores.size, i => ward.chores[i].narrowed(earliest[i], latest[i]))
-  Ward { ..ward, chores }
+  (earliest, latest)
 }
 
 // Follows the causes back from a chore that was pushed out of its window, until they form a loop

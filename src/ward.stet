@@ -37,6 +37,17 @@ pub fn Chore.latest_start(self) -> Int {
   }
 }
 
+// It's the same chore, fixed only if that one is, and it has no start which that one lacks.
+pub spec fn Chore.is_narrowed_from(self, original: Chore) -> Bool {
+  @name == original.name
+    and @minutes == original.minutes
+    and @skill == original.skill
+    and @heard_by == original.heard_by
+    and (@timing is :fixed(_)) == (original.timing is :fixed(_))
+    and original.earliest_start() <= @earliest_start()
+    and @latest_start() <= original.latest_start()
+}
+
 // The chore with its window cut down to those starts. A fixed chore has only the one.
 pub fn Chore.narrowed(self, earliest: Int, latest: Int) -> Chore {
   require @earliest_start() <= earliest <= latest <= @latest_start()

@@ -67,7 +67,7 @@ pub fn parse(source: [u8]) -> (Night, Ward) {
   (night, Ward { night_minutes: file.night.minutes(), rooms: file.rooms, workers, chores, gaps })
 }
 
-// The ward has the file's night, rooms, workers and chores, with none added or left out.
+// The ward has the file's night, rooms, workers, chores and gaps, with none added or left out.
 spec fn WardFile.describes(self, night: Night, ward: Ward) -> Bool {
   night.period == @night
     and ward.night_minutes == @night.minutes()
@@ -76,6 +76,7 @@ spec fn WardFile.describes(self, night: Night, ward: Ward) -> Bool {
     and ward.chores.size == @chores.size
     and every i, entry in @workers { entry.describes(night, ward.workers[i]) }
     and every i, entry in @chores { entry.describes(night, ward.chores[i]) }
+    and @describes_gaps(ward.gaps)
 }
 
 // The harm that a misread file would do. A plan that passes the check has each chore at a time that
@@ -91,10 +92,30 @@ pub proof fn plan_obeys_file(file: WardFile, night: Night, ward: Ward, slots: [S
   claim every minute in start..start + chore.minutes { worker.is_on_duty(night.clock_at(minute)) }
 }
 
+// The same for order: the chore that an entry names has ended, long enough ago and not too long.
+pub proof fn plan_obeys_entry(
+  file: WardFile,
+  night: Night,
+  ward: Ward,
+  slots: [Slot],
+  first: Size,
+  then: Size,
+  entry: AfterEntry,
+) {
+  require file.describes(night, ward), file.has_clear_names(), rules.keeps_rules(ward, slots)
+  require first < file.chores.size, then < file.chores.size
+  require file.chores[then].after.has(entry), file.chores[first].name == entry.chore
+
+  spec waited = slots[then].start - (slots[first].start + file.chores[first].minutes)
+  claim waited >= entry.at_least
+  claim if entry.at_most is some(most) { waited <= most }
+}
+
 spec fn WardFile.declares(self, place: Str) -> Bool { @rooms.has(place) or @places.has(place) }
 
 // A misspelled place would make a chore seem silent. A room that's listed twice would seem to hear
 // nothing in one of its rows, and a worker who's listed twice could be given two chores at once.
+// If two chores had one name, a gap could be kept to the wrong one.
 spec fn WardFile.has_clear_names(self) -> Bool {
   every chore in @chores {
     every place in chore.at { @declares(place) }
@@ -105,6 +126,9 @@ spec fn WardFile.has_clear_names(self) -> Bool {
     }
     and every i in 0..@workers.size {
       every j in 0..i { @workers[i].name != @workers[j].name }
+    }
+    and every i in 0..@chores.size {
+      every j in 0..i { @chores[i].name != @chores[j].name }
     }
 }
 
@@ -183,25 +207,79 @@ fn distinct(names: [Name], kind: Str) -> Set<Text> {
   spellings
 }
 
-fn WardFile.gaps(self) -> List<Gap> {
-  var positions = Map<Text, Size>(), gaps = List<Gap>()
-  for i, chore in @chores { positions[chore.name] = i }
+// The gap is that entry's, which the chore at `then` has.
+spec fn WardFile.is_gap_for(self, then: Int, entry: AfterEntry, gap: Gap) -> Bool {
+  gap.then == then
+    and gap.first < @chores.size
+    and @chores[gap.first].name == entry.chore
+    and gap.at_least == entry.at_least
+    and gap.at_most == entry.at_most
+}
 
-  for then, chore in @chores {
-    var named = Set<Size>()
-    for entry in chore.after {
-      first = positions.get(entry.chore)
-        else fail chore.mistake("is after \"{entry.chore}\", which isn't in chores")
-      if first == then { fail chore.mistake("can't be after itself") }
-      if not named.add(first) { fail chore.mistake("is after \"{entry.chore}\" twice") }
-      if entry.at_most is some(most) and entry.at_least > most {
-        fail chore.mistake(
-          "is after \"{entry.chore}\" by at least {entry.at_least} minutes, but at most {most}"
-        )
-      }
-
-      gaps.push(Gap { first, then, at_least: entry.at_least, at_most: entry.at_most })
+// Every entry has a gap, and every gap has an entry.
+spec fn WardFile.describes_gaps(self, gaps: [Gap]) -> Bool {
+  every then, chore in @chores {
+    every entry in chore.after {
+      any gap in gaps { @is_gap_for(then, entry, gap) }
     }
+  }
+    and every gap in gaps {
+      gap.then < @chores.size
+        and any entry in @chores[gap.then].after { @is_gap_for(gap.then, entry, gap) }
+    }
+}
+
+fn WardFile.gaps(self) -> List<Gap> {
+  claim if succeeds { @describes_gaps(result) }
+
+  var positions = Map<Text, Size>(), gaps = List<Gap>()
+  for i, chore in @chores {
+    invariant every name, at in positions { at < @chores.size and @chores[at].name == name }
+
+    positions[chore.name] = i
+  }
+
+  for then in 0..@chores.size {
+    invariant every i in 0..then {
+      every entry in @chores[i].after {
+        any gap in gaps { @is_gap_for(i, entry, gap) }
+      }
+    }
+
+    invariant every gap in gaps {
+      gap.then < @chores.size
+        and any entry in @chores[gap.then].after { @is_gap_for(gap.then, entry, gap) }
+    }
+
+    gaps += @gaps_before(then, positions)
+  }
+
+  gaps
+}
+
+// Returns a gap for each of that chore's entries.
+fn WardFile.gaps_before(self, then: Size, positions: Map<Text, Size>) -> List<Gap> {
+  proved require then < @chores.size
+  proved require every name, at in positions { at < @chores.size and @chores[at].name == name }
+  claim if succeeds {
+    result.size == @chores[then].after.size
+      and every i, entry in @chores[then].after { @is_gap_for(then, entry, result[i]) }
+  }
+
+  chore = @chores[then]
+  var gaps = List<Gap>(), named = Set<Size>()
+  for entry in chore.after {
+    first = positions.get(entry.chore)
+      else fail chore.mistake("is after \"{entry.chore}\", which isn't in chores")
+    if first == then { fail chore.mistake("can't be after itself") }
+    if not named.add(first) { fail chore.mistake("is after \"{entry.chore}\" twice") }
+    if entry.at_most is some(most) and entry.at_least > most {
+      fail chore.mistake(
+        "is after \"{entry.chore}\" by at least {entry.at_least} minutes, but at most {most}"
+      )
+    }
+
+    gaps.push(Gap { first, then, at_least: entry.at_least, at_most: entry.at_most })
   }
 
   gaps
