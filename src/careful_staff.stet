@@ -39,6 +39,8 @@ pub fn old_plan(ward: Ward) -> List<Slot>? {
 
       chore = asked.chores[raise.chore]
       earliest = max(chore.earliest_start(), raise.earliest)
+
+      // The other chore was no later than its own latest start, and the latest starts keep the gap.
       prove raise.earliest <= chore.latest_start()
       asked.chores[raise.chore] = chore.narrowed(earliest, chore.latest_start())
     }

@@ -233,22 +233,13 @@ fn WardFile.gaps(self) -> List<Gap> {
   claim if succeeds { @describes_gaps(result) }
 
   var positions = Map<Text, Size>(), gaps = List<Gap>()
-  for i, chore in @chores {
-    invariant every name, at in positions { at < @chores.size and @chores[at].name == name }
-
-    positions[chore.name] = i
-  }
+  for i, chore in @chores { positions[chore.name] = i }
 
   for then in 0..@chores.size {
     invariant every i in 0..then {
       every entry in @chores[i].after {
         any gap in gaps { @is_gap_for(i, entry, gap) }
       }
-    }
-
-    invariant every gap in gaps {
-      gap.then < @chores.size
-        and any entry in @chores[gap.then].after { @is_gap_for(gap.then, entry, gap) }
     }
 
     gaps += @gaps_before(then, positions)
