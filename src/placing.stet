@@ -11,6 +11,10 @@ pub fn Hush.is_broken_by(self, chore: Chore, start: Int) -> Bool {
   chore.span_from(start).overlaps(@span) and @applies_to(chore)
 }
 
+fn Hush.span_for(self, chore: Chore) -> Span? {
+  if @applies_to(chore) { @span } else { none }
+}
+
 fn Hush.applies_to(self, chore: Chore) -> Bool {
   room = @room else return true
   chore.heard_by.has(room)
@@ -60,11 +64,13 @@ fn tied_groups(draft: Draft, chores: [Size], edit rng: Rng) -> Map<Size, Group> 
 
 // If it can, the whole group stays out of the hush. Once it's stuck, the rest go back one by one.
 fn put_back_together(edit draft: Draft, group: Group, hush: Hush, edit rng: Rng) {
-  var found = Leeway.of(draft, group, chore => if hush.applies_to(chore) {
-    hush.span
-  } else {
-    none
-  }) else Leeway.of(draft, group, _ => none)
+  avoiding_hush = Leeway.of(draft, group, chore => hush.span_for(chore))
+  var found = avoiding_hush else Leeway.of(draft, group, _ => none)
+
+  // When the chores compete for workers, the start that suits them all may look good to none.
+  if edit found is some(leeway) and rng.chance(0.1) and rng.choice(leeway.starts[0]) is some(run) {
+    if not leeway.settle(group, 0, rng.between(run.first, run.last)) { found = none }
+  }
 
   for member, chore in group.chores {
     if edit found is some(leeway)

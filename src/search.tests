@@ -2,7 +2,7 @@ import random
 import ./narrowing
 import ./quiet
 import ./rules
-import ./sample_wards { cramped, random_ward, tied_ward, tiny }
+import ./sample_wards { Shape, cramped, random_ward, tied_ward, tiny }
 import ./ward { Chore, Gap, Timing, Worker }
 
 // Tries every plan, and returns the rooms' longest quiets, shortest first, under the best.
@@ -49,6 +49,15 @@ test "it does so with gaps too" {
   ward = tied_ward(each(0..200), tiny)
   var slots = List<Slot>()
   expect found_from_nothing(narrowing.narrowed(ward), Effort { attempts: 2, moves: 2_000 })
+    == best_possible(ward, edit slots)
+}
+
+// The search missed these when it only tried the starts that look promising.
+test "tied chores that compete for workers get their best plan" {
+  (seed, breaks_each) = each((2457, 1), (1721, 3), (1781, 3))
+  ward = tied_ward(seed, Shape { ..tiny, night_minutes: 24, breaks_each })
+  var slots = List<Slot>()
+  expect found_from_nothing(narrowing.narrowed(ward), Effort.for_ward(ward))
     == best_possible(ward, edit slots)
 }
 
