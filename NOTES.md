@@ -36,7 +36,7 @@ None.
 - The old module knows nothing of order, so the old plan is what careful staff would get from it:
   1. It's given each window narrowed to the starts that windows, fixed times and gaps together allow, staff aside. A narrowed chore doesn't become fixed.
   2. If its plan breaks gaps, earliest starts are raised, for all broken gaps at once, and it's asked again. For a gap that's too short, the later chore's earliest start becomes the first that would keep it, with the other chore where that plan put it. For one that's too long, the earlier chore's does. The largest raise wins, and latest starts stay.
-  3. Its first plan that keeps every gap is the old plan. If it gives up, or an earliest start passes the latest, there's none.
+  3. Its first plan that keeps every gap is the old plan. If it gives up, there's none. Nor would there be if an earliest start passed the latest, but step 1 rules that out.
 - With no old plan, a timetable is still sought, the report says that the old one is missing, and the worst-off room is promised nothing.
-- If the old module says that a chore is heard somewhere that the ward doesn't have, that's a failure of the module.
+- If the old module says that a chore is heard somewhere that the ward doesn't have, that's a failure of the module. So is a plan that breaks the windows it was given, narrowed and raised as they are.
 - The old module is the stand-in, legacy/night_rota.py, and it respects the staff. It books fixed chores first, and then the others in order of their latest start, each with whichever worker can begin soonest. So it may give up on an easy ward, as when it gives the only porter a fixed chore that anyone could do.
