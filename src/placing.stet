@@ -145,7 +145,8 @@ fn each_start_in(opening: Span, chore: Chore, allowed: [Run], starts: [Int], vis
     visit(first)
     visit(last)
     for start in starts {
-      if first < start < last { visit(start) }
+      if start >= last { break }  // They're in order.
+      if first < start { visit(start) }
     }
   }
 }
