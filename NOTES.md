@@ -1,23 +1,28 @@
 # Notes
 
 ## Open questions
-None.
+- May `--favor` leave another room with less than the worst-off room had under the old plan? The ticket asks for the favored room's quiet to be "as long as it can be made", and on some wards that would break rule 5, which is SPEC.md's. The ticket doesn't lift that rule, so it's kept, and the favored room gets as much as it allows.
 
 ## Rules that must always hold
 1. Every chore happens exactly once, and starts and ends within its window.
 2. A chore that's marked fixed never moves.
 3. No worker does two things at once.
 4. Nobody is given a chore that they lack the skill for, or while they're off duty or on a break.
-5. The worst-off room's longest quiet is never shorter than the worst-off room's under the old plan.
+5. The worst-off room's longest quiet is never shorter than the worst-off room's under the old plan, even if a room is favored.
 6. The quiet that's reported for a room is real: it hears no chore then, and has no longer stretch.
 7. Every gap is kept in any timetable that's printed, and in the old plan beside it. A gap is the minutes from the end of the chore that an `after` entry names to the start of the chore that has the entry.
 8. A file is refused for clashing gaps only if no timing could keep them, however many staff there were.
+9. A favored room never gets less quiet than it would without `--favor`, or than it had under the old plan.
+10. `--favor` doesn't change the old plan, and has no effect on a run that doesn't give it.
 
 ## Other rules
 - Of two plans, the better gives more quiet to the worst-off room, then to the next worst, and so on. A tie goes to the plan that breaks the rooms' nights into fewer pieces, and then to the one with fewer noisy minutes.
+- With `--favor`, the better of two plans that keep rule 5 gives more quiet to the favored room. If they give it the same, they're ranked as above.
+- If no more quiet is found for the favored room than it gets without the option, the timetable is exactly the one without the option. If no timetable is found without the option, none is found with it.
+- The word after `--favor` is the room's name, even if it starts with a dash. A name that isn't a room's is refused before any plan is sought. The option can't be given twice, even for the same room.
 - The promise compares each plan's worst-off room, so a better-off room may lose quiet, and may even become the worst off. Rooms with 4h 30m and 2h 30m may get 4h 00m and 4h 30m.
 - Chores that are tied by tight gaps move together when that gains quiet.
-- The same file always gives the same timetable.
+- The same file, with the same room favored or none, always gives the same timetable.
 - Exit code 1 means that the search found no timetable, and not that none can exist. It may miss one, mostly when the staff have little time to spare.
 - A chore takes one worker, with no interruption and no walking time. It's heard from all of its places for its whole length.
 - Sounds don't add up. Each chore is heard on its own, so two at 39 dB count as silence.
@@ -37,6 +42,6 @@ None.
   1. It's given each window narrowed to the starts that windows, fixed times and gaps together allow, staff aside. A narrowed chore doesn't become fixed.
   2. If its plan breaks gaps, earliest starts are raised, for all broken gaps at once, and it's asked again. For a gap that's too short, the later chore's earliest start becomes the first that would keep it, with the other chore where that plan put it. For one that's too long, the earlier chore's does. The largest raise wins, and latest starts stay.
   3. Its first plan that keeps every gap is the old plan. If it gives up, there's none. Nor would there be if an earliest start passed the latest, but step 1 rules that out.
-- With no old plan, a timetable is still sought, the report says that the old one is missing, and the worst-off room is promised nothing.
+- With no old plan, a timetable is still sought, the report says that the old one is missing, and the worst-off room is promised nothing. So favoring one room may then leave another with no quiet at all.
 - If the old module says that a chore is heard somewhere that the ward doesn't have, that's a failure of the module. So is a plan that breaks the windows it was given, narrowed and raised as they are.
 - The old module is the stand-in, legacy/night_rota.py, and it respects the staff. It books fixed chores first, and then the others in order of their latest start, each with whichever worker can begin soonest. So it may give up on an easy ward, as when it gives the only porter a fixed chore that anyone could do.
