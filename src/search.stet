@@ -13,16 +13,24 @@ pub fn Effort.for_ward(ward: Ward) -> Effort {
   Effort { attempts: 8, moves: min(1_500 * ward.chores.size, 100_000) }
 }
 
+// A room that's to get all the quiet it can, so long as every room keeps `promised` minutes.
+pub data Favor { room: Size, promised: Int }
+
+fn Favor.shortfall(self, draft: Draft) -> Int {
+  draft.quiet.sum(gaps => max(@promised - gaps.longest.minutes(), 0))
+}
+
 // Returns the best plan that was found, which is `start` if none is better. A chore's slot is none
 // if no time was found for it. The same arguments always give the same plan.
-pub fn improve(ward: Ward, start: [Slot?], effort: Effort) -> List<Slot?> uses nothing {
+pub fn improve(ward: Ward, start: [Slot?], effort: Effort, favor: Favor? = none) -> List<Slot?>
+    uses nothing {
   claim result.count(slot => slot is none) <= start.count(slot => slot is none)
 
   if ward.chores.is_empty() { return [] }
 
-  var best = Found { slots: start, score: Score.of(Draft.new(ward, start)) }
+  var best = Found { slots: start, score: Score.of(Draft.new(ward, start), favor) }
   for attempt in 0..effort.attempts {
-    var search = Search.new(ward, start, random.stream(0, attempt))
+    var search = Search.new(ward, start, favor, random.stream(0, attempt))
     search.anneal(effort.moves * 3 / 4)
     search.polish(effort.moves / 4)
     if search.best.score < best.score { best = search.best }
@@ -31,9 +39,12 @@ pub fn improve(ward: Ward, start: [Slot?], effort: Effort) -> List<Slot?> uses n
   best.slots
 }
 
-// The lower score is the better plan. The fields count in this order.
+// The lower score is the better plan. The fields count in this order. With no favor, the two that
+// are about it are 0.
 data Score {
   chores_left_out: Int,
+  shortfall: Int,           // The minutes by which the rooms miss what's promised.
+  favored_lost: Int,        // The night less the favored room's longest quiet.
   lost_minutes: List<Int>,  // The night less each room's longest quiet, worst-off room first.
   quiet_stretches: Int,     // The fewer there are, the fewer times a room is woken.
   noisy_minutes: Int,
@@ -41,10 +52,12 @@ data Score {
 
 Score is Ordered
 
-fn Score.of(draft: Draft) -> Score {
+fn Score.of(draft: Draft, favor: Favor? = none) -> Score {
   night = draft.ward.night_minutes
   Score {
     chores_left_out: draft.slots.count(slot => slot is none),
+    shortfall: favor?.shortfall(draft) else 0,
+    favored_lost: favor.map(asked => night - draft.quiet[asked.room].longest.minutes()) else 0,
     lost_minutes: draft.quiet.map(gaps => night - gaps.longest.minutes()).sorted_by(lost => -lost),
     quiet_stretches: draft.quiet.sum(gaps => gaps.count),
     noisy_minutes: draft.quiet.sum(gaps => night - gaps.total),
@@ -52,7 +65,8 @@ fn Score.of(draft: Draft) -> Score {
 }
 
 // The score as one number, roughly in minutes, to tell a small setback from a large one. Each room
-// weighs less than those that are worse off, and the worst-off one always has a large share.
+// weighs less than those that are worse off, and the worst-off one always has a large share. A
+// favored room outweighs them all, and the promise outweighs that.
 fn Score.in_minutes(self) -> F64 {
   var total = 0.0, weights = 0.0
   for rank, minutes in @lost_minutes {
@@ -61,18 +75,19 @@ fn Score.in_minutes(self) -> F64 {
     weights += weight
   }
 
-  F64(@chores_left_out) * 1000.0 + F64(@lost_minutes[0]) / 2.0 + total / weights
+  foremost = @chores_left_out * 1000 + @shortfall * 8 + @favored_lost * 4
+  F64(foremost) + F64(@lost_minutes[0]) / 2.0 + total / weights
 }
 
 type Found { slots: List<Slot?>, score: Score }
   claim @score.chores_left_out == @slots.count(slot => slot is none)
 
-type Search { ward: read Ward, draft: Draft, score: Score, best: Found, rng: Rng }
+type Search { ward: read Ward, favor: Favor?, draft: Draft, score: Score, best: Found, rng: Rng }
 
-fn Search.new(ward: Ward, start: [Slot?], take rng: Rng) -> Search {
+fn Search.new(ward: Ward, start: [Slot?], favor: Favor?, take rng: Rng) -> Search {
   draft = Draft.new(ward, start)
-  score = Score.of(draft)
-  Search { ward, draft, score, best: Found { slots: start, score }, rng }
+  score = Score.of(draft, favor)
+  Search { ward, favor, draft, score, best: Found { slots: start, score }, rng }
 }
 
 // Accepts setbacks, but ever smaller ones, to get out of plans that no one change would improve.
@@ -103,7 +118,7 @@ fn Search.try_change(edit self, accepts: fn(Score) -> Bool) -> Int {
   former_slots = chores.map(chore => @draft.slots[chore])
   placing.rearrange(edit @draft, chores, hush, edit @rng)
 
-  score = Score.of(@draft)
+  score = Score.of(@draft, @favor)
   if score < @best.score { @best = Found { slots: @draft.slots, score } }
   if accepts(score) {
     @score = score
@@ -115,13 +130,16 @@ fn Search.try_change(edit self, accepts: fn(Score) -> Bool) -> Int {
   chores.size
 }
 
-// Picks a room, most often a badly-off one, and a stretch a little longer than its longest quiet.
+// Picks a room, most often a favored or badly-off one, and a stretch a little longer than its
+// longest quiet.
 fn Search.choose_hush(edit self) -> Hush {
   var room = @rng.below(@ward.rooms.size)
   for _ in 0..@rng.below(6) {
     rival = @rng.below(@ward.rooms.size)
     if @draft.quiet[rival].longest.minutes() < @draft.quiet[room].longest.minutes() { room = rival }
   }
+
+  if @favor is some(favor) and @rng.chance(0.4) { room = favor.room }
 
   night = @ward.night_minutes
   longest = @draft.quiet[room].longest

@@ -5,21 +5,25 @@ import ./rules
 import ./sample_wards { Shape, cramped, random_ward, tied_ward, tiny }
 import ./ward { Chore, Gap, Timing, Worker }
 
-// Tries every plan, and returns the rooms' longest quiets, shortest first, under the best.
-fn best_possible(ward: Ward, edit slots: List<Slot>) -> List<Int>? {
+// Tries every plan, and returns the rooms' longest quiets, shortest first, under the best. With a
+// favor, only the plans that keep its promise count, and the favored room's quiet goes in front.
+fn best_possible(ward: Ward, edit slots: List<Slot>, favor: Favor? = none) -> List<Int>? {
   gaps = ward.gaps.filter(gap => max(gap.first, gap.then) < slots.size)
   if not rules.is_valid(Ward { ..ward, chores: ward.chores[..slots.size], gaps }, slots) {
     return none
   }
 
-  if slots.size == ward.chores.size { return sorted_quiet(ward, slots) }
+  if slots.size == ward.chores.size { return merit(ward, slots, favor) }
 
   var best: List<Int>? = none
   chore = ward.chores[slots.size]
   for start in chore.earliest_start()..=chore.latest_start() {
     for worker in 0..ward.workers.size {
       slots.push(Slot { start, worker })
-      if best_possible(ward, edit slots) is some(found) and found > (best else []) { best = found }
+      if best_possible(ward, edit slots, favor) is some(found) and found > (best else []) {
+        best = found
+      }
+
       _ = slots.pop()
     }
   }
@@ -29,6 +33,13 @@ fn best_possible(ward: Ward, edit slots: List<Slot>) -> List<Int>? {
 
 fn sorted_quiet(ward: Ward, slots: [Slot]) -> List<Int> {
   quiet.longest_in_each_room(ward, slots).map(span => span.minutes()).sorted()
+}
+
+fn merit(ward: Ward, slots: [Slot], favor: Favor?) -> List<Int>? {
+  minutes = sorted_quiet(ward, slots)
+  asked = favor else return minutes
+  if minutes[0] < asked.promised { return none }
+  [quiet.longest_in_each_room(ward, slots)[asked.room].minutes()] + minutes
 }
 
 fn found_from_nothing(ward: Ward, effort: Effort) -> List<Int>? {
@@ -50,6 +61,45 @@ test "it does so with gaps too" {
   var slots = List<Slot>()
   expect found_from_nothing(narrowing.narrowed(ward), Effort { attempts: 2, moves: 2_000 })
     == best_possible(ward, edit slots)
+}
+
+test "on tiny wards, a favored room gets all that the promise allows, and then the others do" {
+  seed = each(0..200)
+  ward = narrowing.narrowed(each(random_ward(seed, tiny), tied_ward(seed, tiny)))
+  effort = Effort { attempts: 2, moves: 2_000 }
+  usual = improve(ward, List.filled(ward.chores.size, none), effort)
+  if usual.has(none) { return }
+
+  // The promise can be kept, but often only just.
+  least = sorted_quiet(ward, usual.filter_map(slot => slot))[0]
+  favor = Favor { room: seed % 3, promised: max(least - seed % 4, 0) }
+  found = improve(ward, usual, effort, favor).filter_map(slot => slot)
+  var slots = List<Slot>()
+  expect rules.is_valid(ward, found)
+  expect merit(ward, found, favor) == best_possible(ward, edit slots, favor)
+}
+
+test "a favored room gains to the minute what another room can spare" {
+  ward = Ward {
+    night_minutes: 480,
+    rooms: ["A", "B"],
+    workers: [Worker { name: "Ana" }],
+    chores: [
+      Chore { name: "Drip", minutes: 200, timing: :fixed(0), heard_by: [1] },
+      Chore { name: "Check", minutes: 5, timing: :fixed(475), heard_by: [1] },
+      Chore {
+        name: "Bins",
+        minutes: 10,
+        timing: :window(Span { from: 200, to: 330 }),
+        heard_by: [0, 1],
+      },
+    ],
+  }
+
+  promised = each(0, 145, 146, 201, 265)
+  slots = improve(ward, [none, none, none], Effort.for_ward(ward), Favor { room: 0, promised })
+  latest = min(320, 465 - promised)
+  expect slots[2]?.start == if latest > 270 { latest } else { 200 }
 }
 
 // The search missed these when it only tried the starts that look promising.
@@ -153,7 +203,7 @@ test "chores that are tied by tight gaps move together, and are fitted in with n
 }
 
 // Ranks a plan as NOTES.md does, a minute at a time. The lower rank is the better plan.
-fn plain_rank(ward: Ward, slots: [Slot?]) -> (Int, List<Int>, Int, Int) {
+fn plain_rank(ward: Ward, slots: [Slot?], favor: Favor?) -> (Int, List<Int>, Int, Int) {
   var longest = List<Int>(), pieces = 0, noisy_minutes = 0
   for room in 0..ward.rooms.size {
     var night = List.filled(ward.night_minutes, u8('.'))
@@ -169,7 +219,13 @@ fn plain_rank(ward: Ward, slots: [Slot?]) -> (Int, List<Int>, Int, Int) {
     noisy_minutes += ward.night_minutes - silences.sum()
   }
 
-  (slots.count(slot => slot is none), longest.sorted().map(quiet => -quiet), pieces, noisy_minutes)
+  var in_order = longest.sorted()
+  if favor is some(asked) {
+    short = longest.filter(minutes => minutes < asked.promised)
+    in_order = [short.sum() - short.size * asked.promised, longest[asked.room]] + in_order
+  }
+
+  (slots.count(slot => slot is none), in_order.map(quiet => -quiet), pieces, noisy_minutes)
 }
 
 // The workers don't matter to a score, so these plans needn't keep the rules.
@@ -181,8 +237,9 @@ test "of any two plans, the search prefers the one that NOTES.md does" (seed: In
     if rng.chance(0.02) { none } else { some(Slot { start, worker: 0 }) }
   }))
 
-  scores = plans.map(plan => Score.of(Draft.new(ward, plan)))
-  ranks = plans.map(plan => plain_rank(ward, plan))
+  favor = each(none, some(Favor { room: rng.below(ward.rooms.size), promised: rng.below(8) }))
+  scores = plans.map(plan => Score.of(Draft.new(ward, plan), favor))
+  ranks = plans.map(plan => plain_rank(ward, plan, favor))
   for a in 0..plans.size {
     for b in 0..plans.size { expect (scores[a] < scores[b]) == (ranks[a] < ranks[b]) }
   }
