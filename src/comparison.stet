@@ -5,7 +5,7 @@ import ./narrowing { Clash }
 import ./old_module { OldModule, WrongAnswer }
 import ./quiet
 import ./rules
-import ./search { Effort }
+import ./search { Effort, Favor }
 import ./ward { Slot, Span, Ward }
 
 // `quiet` has each room's longest quiet stretch.
@@ -15,6 +15,7 @@ pub type Comparison {
   pub readonly ward: Ward,
   pub readonly old_plan: Plan?,  // This is none if the old module couldn't fit every chore in.
   pub readonly new_plan: Plan,
+  pub readonly favored: Size? = none,  // This is a position in the ward's rooms.
 }
   claim is_sound(@ward, @new_plan)
   claim if @old_plan is some(old_plan) { is_sound(@ward, old_plan) }
@@ -24,6 +25,12 @@ pub type Comparison {
     every now in @new_plan.quiet {
       any earlier in old_plan.quiet { earlier.to - earlier.from <= now.to - now.from }
     }
+  }
+
+  // A favored room is one of the ward's, and has no less quiet than it had under the old plan.
+  claim if @favored is some(room) { room < @ward.rooms.size }
+  claim if @favored is some(room) and @old_plan is some(old_plan) {
+    @new_plan.quiet_in(room) >= old_plan.quiet_in(room)
   }
 
 spec fn is_sound(ward: Ward, plan: Plan) -> Bool {
@@ -40,6 +47,12 @@ fn Plan.checked(ward: Ward, slots: [Slot]) -> Plan? {
 
   if not rules.is_valid(ward, slots) { return none }
   Plan { slots, quiet: quiet.longest_in_each_room(ward, slots) }
+}
+
+pub fn Plan.quiet_in(self, room: Size) -> Int {
+  claim result == @quiet[room].to - @quiet[room].from
+
+  @quiet[room].minutes()
 }
 
 // The longest quiet of the worst-off room.
@@ -61,7 +74,7 @@ pub NoTimetable is Shown {
 }
 
 pub fn Comparison.for_ward(ward: Ward, effort: Effort) -> Comparison {
-  claim if succeeds { result.ward == ward }
+  claim if succeeds { result.ward == ward and result.favored is none }
 
   // The old plan is Python's for this ward. Without it, the worst-off room is promised
   // nothing.
@@ -111,7 +124,7 @@ fn names_left_out(ward: Ward, slots: [Slot?]) -> List<Text> {
 // The old plan stays if the proposed one would leave the worst-off room with less.
 fn Comparison.of(ward: Ward, old_plan: Plan?, proposed: [Slot]) -> Comparison {
   proved require if old_plan is some(plan) { is_sound(ward, plan) }
-  claim result.ward == ward and result.old_plan == old_plan
+  claim result.ward == ward and result.old_plan == old_plan and result.favored is none
 
   new_plan =
     Plan.checked(ward, proposed) else panic("the search proposed a plan that breaks a rule")
@@ -120,4 +133,29 @@ fn Comparison.of(ward: Ward, old_plan: Plan?, proposed: [Slot]) -> Comparison {
   }
 
   Comparison { ward, old_plan, new_plan }
+}
+
+// Looks for a new plan that gives the room more quiet. The worst-off room's promise still holds.
+pub fn Comparison.favoring(self, room: Size, effort: Effort) -> Comparison {
+  require room < @ward.rooms.size
+  claim result.ward == @ward and result.old_plan == @old_plan and result.favored == room
+
+  // The room never loses by being favored, and nothing changes for the others unless it gains.
+  claim result.new_plan.quiet_in(room) > @new_plan.quiet_in(room) or result.new_plan == @new_plan
+
+  // Both plans keep the promise, so the one that's better for the room is the one to beat.
+  start = if @old_plan is some(plan) and plan.quiet_in(room) > @new_plan.quiet_in(room) {
+    plan
+  } else {
+    @new_plan
+  }
+
+  favor = Favor { room, promised: @old_plan?.least_quiet() else 0 }
+  narrowed = narrowing.narrowed(@ward) catch _ { panic("gaps that a plan keeps don't clash") }
+  found = search.improve(narrowed, start.slots.map(slot => some(slot)), effort, favor)
+  proposed = Comparison.of(@ward, @old_plan, found.filter_map(slot => slot)).new_plan
+
+  gains = proposed.quiet_in(room) > @new_plan.quiet_in(room)
+    and proposed.quiet_in(room) >= start.quiet_in(room)
+  Comparison { ..self, new_plan: if gains { proposed } else { start }, favored: room }
 }

@@ -68,6 +68,53 @@ test "a night with no chores is quiet throughout" {
   expect Comparison.for_ward(one_room([]), quick).new_plan.least_quiet() == 100
 }
 
+// Room A hears only the linen. Room B hears that too, and a drip that ends at minute 40.
+fn rival_rooms(linen: Chore) -> Ward {
+  drip = Chore { name: "Drip", minutes: 40, timing: :fixed(0), heard_by: [1] }
+  Ward { ..one_room([drip, Chore { ..linen, heard_by: [0, 1] }]), rooms: ["A", "B"] }
+}
+
+fn favoring_a(ward: Ward) -> Comparison { Comparison.for_ward(ward, quick).favoring(0, quick) }
+
+fn Plan.minutes(self) -> List<Int> { @quiet.map(span => span.to - span.from) }
+
+test "a favored room gains only what the worst-off room's promise leaves" {
+  ward = rival_rooms(chore("Linen", 10, 40, 75))
+  comparison = favoring_a(ward)
+  expect comparison.old_plan?.minutes() == [50, 50] and comparison.new_plan.minutes() == [50, 50]
+
+  // If Python has no plan, there's no promise.
+  OldModule.earliest_plan.answer_next(none)
+  expect favoring_a(ward).new_plan.minutes() == [65, 25]
+}
+
+test "a favored room gets back what the usual plan takes from it, even with no search" {
+  ward = rival_rooms(chore("Linen", 10, 40, 75))
+  OldModule.earliest_plan.answer_next(some([
+    Slot { start: 0, worker: 0 },
+    Slot { start: 65, worker: 0 },
+  ]))
+  unfavored = Comparison.for_ward(ward, quick)
+  expect unfavored.old_plan?.minutes() == [65, 25] and unfavored.new_plan.minutes() == [50, 50]
+  expect unfavored.favoring(0, Effort { attempts: 0, moves: 0 }).new_plan.minutes() == [65, 25]
+}
+
+test "if the old plan is the best for the favored room, the others may still gain on it" {
+  var ward = rival_rooms(chore("Linen", 10, 40, 80))
+  ward.chores.push(Chore { ..chore("Bins", 5, 40, 100), heard_by: [1] })
+  OldModule.earliest_plan.answer_next([0, 70, 50].map(start => Slot { start, worker: 0 }))
+  unfavored = Comparison.for_ward(ward, quick)
+  expect unfavored.old_plan?.minutes() == [70, 20] and unfavored.new_plan.minutes() == [50, 45]
+  expect unfavored.favoring(0, quick).new_plan.minutes() == [70, 30]
+}
+
+test "favoring a room that hears nothing changes nothing" (seed: Int) {
+  base = random_ward(seed, usual)
+  ward = Ward { ..base, rooms: base.rooms + ["Side room"] }
+  comparison = Comparison.for_ward(ward, quick) catch NoTimetable(_) { return }
+  expect comparison.favoring(base.rooms.size, quick).new_plan == comparison.new_plan
+}
+
 // This is the spec, checked minute by minute without the program's own helpers.
 test "every promise holds, on wards that are tiny, cramped or of the usual size" (seed: Int) {
   shape = each(tiny, cramped, usual)
@@ -83,7 +130,30 @@ test "every promise holds, on wards that are tiny, cramped or of the usual size"
     return
   }
 
+  expect_sound(ward, comparison.new_plan)
   slots = comparison.new_plan.slots
+  old_slots = old_answer else return
+  expect comparison.old_plan?.slots == old_slots and keeps_gaps(ward, old_slots)
+  expect longest_silences(ward, slots).sorted() >= longest_silences(ward, old_slots).sorted()
+}
+
+test "they still hold when a room is favored, and that room never loses by it" (seed: Int) {
+  shape = each(tiny, cramped, usual)
+  ward = each(random_ward(seed, shape), tied_ward(seed, shape))
+  room = seed.floor_mod(ward.rooms.size)
+  unfavored = Comparison.for_ward(ward, quick) catch NoTimetable(_) { return }
+  favored = unfavored.favoring(room, quick)
+  expect_sound(ward, favored.new_plan)
+  expect favored.old_plan == unfavored.old_plan
+
+  now = longest_silences(ward, favored.new_plan.slots)
+  expect now[room] >= longest_silences(ward, unfavored.new_plan.slots)[room]
+  earlier = longest_silences(ward, favored.old_plan?.slots else return)
+  expect now[room] >= earlier[room] and now.sorted()[0] >= earlier.sorted()[0]
+}
+
+fn expect_sound(ward: Ward, plan: Plan) {
+  slots = plan.slots
   expect slots.size == ward.chores.size
   var taken = Set<(Int, Int)>()
   for i, job in ward.chores {
@@ -100,11 +170,8 @@ test "every promise holds, on wards that are tiny, cramped or of the usual size"
     }
   }
 
-  expect comparison.new_plan.quiet.map(span => span.to - span.from) == longest_silences(ward, slots)
+  expect plan.minutes() == longest_silences(ward, slots)
   expect keeps_gaps(ward, slots)
-  old_slots = old_answer else return
-  expect comparison.old_plan?.slots == old_slots and keeps_gaps(ward, old_slots)
-  expect longest_silences(ward, slots).sorted() >= longest_silences(ward, old_slots).sorted()
 }
 
 fn keeps_gaps(ward: Ward, slots: [Slot]) -> Bool {
