@@ -12,7 +12,7 @@ pub fn report(night: Night, comparison: Comparison) -> Text {
   ]
   if not comparison.ward.gaps.is_empty() { parts += ["Order of chores\n", order_table(comparison)] }
   parts += ["Longest unbroken quiet\n", quiet_table(night, comparison), verdict(comparison)]
-  parts.join("\n")
+  parts.join("\n") + favor_line(comparison)
 }
 
 // A blank line separates the bursts. Within one, some chore is always going on.
@@ -83,6 +83,14 @@ fn verdict(comparison: Comparison) -> Text {
   old_plan =
     comparison.old_plan else return "{opening}. The old module couldn't fit every chore in.\n"
   "{opening}, against {duration(old_plan.least_quiet())} under the old plan.\n"
+}
+
+fn favor_line(comparison: Comparison) -> Text {
+  room = comparison.favored else return ""
+  now = duration(comparison.new_plan.quiet_in(room))
+  opening = "{comparison.ward.rooms[room]} was favored, and gets {now} of unbroken quiet"
+  old_plan = comparison.old_plan else return "{opening}.\n"
+  "{opening}, against {duration(old_plan.quiet_in(room))} under the old plan.\n"
 }
 
 fn clock_times(night: Night, span: Span) -> Text {

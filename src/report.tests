@@ -9,7 +9,7 @@ import ./ward_file { Mistake }
 expect change(-65) == "-1h 05m" and change(0) == "none" and change(5) == "+0h 05m"
 
 // What the report should say, worked out without its own helpers. Each line is a list of cells.
-data Model { begins: Minute, ward: Ward, old_plan: Plan?, new_plan: Plan }
+data Model { begins: Minute, ward: Ward, old_plan: Plan?, new_plan: Plan, favored: Size? }
 
 fn Model.lines(self) -> List<List<Text>> {
   var lines: List<List<Text>> = [
@@ -25,7 +25,9 @@ fn Model.lines(self) -> List<List<Text>> {
   for gap in @ward.gaps { lines.push(@gap_line(gap)) }
   lines += [[], ["Longest unbroken quiet"], [], ["Room", "Old plan", "New plan", "Change"]]
   for room in 0..@ward.rooms.size { lines.push(@room_line(room)) }
-  lines + [[], [@last_line()]]
+  lines += [[], [@worst_off_line()]]
+  if @favored is some(room) { lines.push([@favored_line(room)]) }
+  lines
 }
 
 // Goes through the night a minute at a time.
@@ -95,13 +97,20 @@ fn Model.stretch_cells(self, span: Span) -> List<Text> {
   [hours(span.to - span.from), "{@clock(span.from)}-{@clock(span.to)}"]
 }
 
-fn Model.last_line(self) -> Text {
+fn Model.worst_off_line(self) -> Text {
   ending: Text = match @old_plan {
     some(plan) => ", against {shortest(plan.quiet)} under the old plan."
     none => ". The old module couldn't fit every chore in."
   }
 
   "The worst-off room gets {shortest(@new_plan.quiet)} of unbroken quiet{ending}"
+}
+
+fn Model.favored_line(self, room: Int) -> Text {
+  ending = @old_plan.map(
+    plan => ", against {@stretch_cells(plan.quiet[room])[0]} under the old plan"
+  ) else ""
+  "Room {room} was favored, and gets {@stretch_cells(@new_plan.quiet[room])[0]} of unbroken quiet{ending}."
 }
 
 fn Model.clock(self, minute: Int) -> Text {
@@ -123,13 +132,21 @@ test "the report says just what the plans do, whenever the night begins" (
 ) {
   shape = each(tiny, cramped, usual)
   ward = each(random_ward(seed, shape), tied_ward(seed, shape))
-  comparison = Comparison.for_ward(ward, Effort { attempts: 1, moves: 200 }) catch NoTimetable(_) {
-    return
-  }
+  effort = Effort { attempts: 1, moves: 200 }
+  var comparison = Comparison.for_ward(ward, effort) catch NoTimetable(_) { return }
+  favored: Size? = each(none, some(seed.floor_mod(ward.rooms.size)))
+  if favored is some(room) { comparison = comparison.favoring(room, effort) }
 
   ends = Time { since_midnight: (begins + ward.night_minutes) % 1440 }
   night = Night { period: Period { from: Time { since_midnight: begins }, to: ends } }
-  model = Model { begins, ward, old_plan: comparison.old_plan, new_plan: comparison.new_plan }
+  model = Model {
+    begins,
+    ward,
+    old_plan: comparison.old_plan,
+    new_plan: comparison.new_plan,
+    favored,
+  }
+
   expect report(night, comparison).lines().map(line => cells(line)) == model.lines()
 }
 
