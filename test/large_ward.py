@@ -113,9 +113,10 @@ def check(ward, output):
     return least_old, least_new
 
 
-def report(ward):
+def report(ward, *options):
     return subprocess.run(
-        [os.environ["PROGRAM"], "-"], input=json.dumps(ward), stdout=subprocess.PIPE, text=True, check=True
+        [os.environ["PROGRAM"], *options, "-"],
+        input=json.dumps(ward), stdout=subprocess.PIPE, text=True, check=True,
     ).stdout
 
 
