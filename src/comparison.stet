@@ -3,9 +3,10 @@
 import ./careful_staff
 import ./narrowing { Clash }
 import ./old_module { OldModule, WrongAnswer }
+import ./placing { Favor }
 import ./quiet
 import ./rules
-import ./search { Effort, Favor }
+import ./search { Effort }
 import ./ward { Slot, Span, Ward }
 
 // `quiet` has each room's longest quiet stretch.

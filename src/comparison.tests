@@ -108,6 +108,26 @@ test "if the old plan is the best for the favored room, the others may still gai
   expect unfavored.favoring(0, quick).new_plan.minutes() == [70, 30]
 }
 
+// The search missed this when it placed chores with no thought for the promise. It put off the
+// floor to suit room C, which left room B with too little.
+test "chores that make way for the favored room go where they keep the promise" {
+  ward = Ward {
+    night_minutes: 36,
+    rooms: ["A", "B", "C"],
+    workers: [Worker { name: "Ana" }],
+    chores: [
+      Chore { ..chore("Floor", 3, 4, 34), heard_by: [1, 2] },
+      Chore { ..chore("Bins", 3, 6, 35), heard_by: [0, 1] },
+      Chore { ..chore("Linen", 1, 1, 26), heard_by: [0, 1, 2] },
+      chore("Drip", 4, 6, 10),
+    ],
+  }
+
+  comparison = Comparison.for_ward(ward, quick).favoring(0, Effort.for_ward(ward))
+  expect comparison.old_plan?.least_quiet() == 20
+  expect comparison.new_plan.minutes() == [23, 20, 20]
+}
+
 test "favoring a room that hears nothing changes nothing" (seed: Int) {
   base = random_ward(seed, usual)
   ward = Ward { ..base, rooms: base.rooms + ["Side room"] }

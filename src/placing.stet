@@ -2,10 +2,16 @@
 import random { Rng }
 import ./draft { Draft }
 import ./leeway { Group, Leeway, Run }
-import ./ward { Chore, Slot, Span }
+import ./ward { Chore, Slot, Span, minutes_per_day }
 
-// A stretch that the search is trying to clear, for one room or else for the whole ward.
-pub data Hush { span: Span, room: Size? }
+// A room that's to get all the quiet it can, so long as every room keeps `promised` minutes.
+pub data Favor { room: Size, promised: Int }
+
+pub fn Favor.shortfall(self, quiet_minutes: Int) -> Int { max(@promised - quiet_minutes, 0) }
+
+// A stretch that the search is trying to clear, for one room or else for the whole ward. The chores
+// that make way for it also heed the favor, if it has one.
+pub data Hush { span: Span, room: Size?, favor: Favor? }
 
 pub fn Hush.is_broken_by(self, chore: Chore, start: Int) -> Bool {
   chore.span_from(start).overlaps(@span) and @applies_to(chore)
@@ -99,14 +105,15 @@ fn least_harmful_slot(
 ) -> Slot? {
   chore = draft.ward.chores[index]
   starts = promising_starts(draft, chore, hush, edit rng)
-  var best: Slot? = none, least_harm = (true, Int.max_value(), 0, 0)
+  var best: Slot? = none, least_harm = (true, Int.max_value(), 0, 0, 0)
   draft.each_opening(index, (worker, opening) => {
     each_start_in(opening, chore, allowed, starts, start => {
       span = chore.span_from(start)
-      main_harm = (hush.is_broken_by(chore, start), strain(draft, chore, span))
-      if main_harm > (least_harm.0, least_harm.1) { return }
+      to_favor = hush.favor?.harm(draft, chore, span) else 0
+      main_harm = (hush.is_broken_by(chore, start), to_favor, strain(draft, chore, span))
+      if main_harm > (least_harm.0, least_harm.1, least_harm.2) { return }
 
-      harm = (main_harm.0, main_harm.1, rooms_woken(draft, chore, span), rng.below(1000))
+      harm = (main_harm.0, to_favor, main_harm.2, rooms_woken(draft, chore, span), rng.below(1000))
       if harm < least_harm {
         least_harm = harm
         best = Slot { start, worker }
@@ -117,12 +124,16 @@ fn least_harmful_slot(
   best
 }
 
-// These are the starts that just avoid a quiet stretch, and some that line up with other chores.
+// These are the starts that just avoid a quiet stretch or leave just what's promised of it, and
+// some that line up with other chores.
 fn promising_starts(draft: Draft, chore: Chore, hush: Hush, edit rng: Rng) -> List<Int> {
   var starts: List<Int> = [hush.span.from - chore.minutes, hush.span.to]
   for room in chore.heard_by {
     longest = draft.quiet[room].longest
     starts.extend([longest.from - chore.minutes, longest.to])
+    if hush.favor is some(favor) {
+      starts.extend([longest.from + favor.promised, longest.to - favor.promised - chore.minutes])
+    }
   }
 
   if rng.choice(chore.heard_by) is some(room) {
@@ -149,6 +160,20 @@ fn each_start_in(opening: Span, chore: Chore, allowed: [Run], starts: [Int], vis
       if first < start { visit(start) }
     }
   }
+}
+
+// What the favored room would lose. A minute short of the promise counts for more than a night of
+// that.
+fn Favor.harm(self, draft: Draft, chore: Chore, span: Span) -> Int {
+  short = chore.heard_by.sum(room => @shortfall(draft.quiet[room].longest_with(span)))
+  favored = draft.quiet[@room]
+  lost = if chore.heard_by.has(@room) {
+    favored.longest.minutes() - favored.longest_with(span)
+  } else {
+    0
+  }
+
+  short * minutes_per_day + lost
 }
 
 // The fourth power makes a minute of quiet worth far more to a room that has little.

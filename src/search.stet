@@ -2,7 +2,7 @@
 // where it does least harm. Its plans aren't proved to keep the rules, so callers check them.
 import random { Rng }
 import ./draft { Draft }
-import ./placing { Hush }
+import ./placing { Favor, Hush }
 import ./ward { Slot, Span, Ward }
 
 // How many times the search starts again, and how many times each attempt may move a chore.
@@ -11,13 +11,6 @@ pub data Effort { attempts: Size, moves: Size }
 // On wards of up to 100 chores, more effort than this seldom found a better plan.
 pub fn Effort.for_ward(ward: Ward) -> Effort {
   Effort { attempts: 8, moves: min(1_500 * ward.chores.size, 100_000) }
-}
-
-// A room that's to get all the quiet it can, so long as every room keeps `promised` minutes.
-pub data Favor { room: Size, promised: Int }
-
-fn Favor.shortfall(self, draft: Draft) -> Int {
-  draft.quiet.sum(gaps => max(@promised - gaps.longest.minutes(), 0))
 }
 
 // Returns the best plan that was found, which is `start` if none is better. A chore's slot is none
@@ -56,7 +49,7 @@ fn Score.of(draft: Draft, favor: Favor? = none) -> Score {
   night = draft.ward.night_minutes
   Score {
     chores_left_out: draft.slots.count(slot => slot is none),
-    shortfall: favor?.shortfall(draft) else 0,
+    shortfall: draft.quiet.sum(gaps => favor?.shortfall(gaps.longest.minutes()) else 0),
     favored_lost: favor.map(asked => night - draft.quiet[asked.room].longest.minutes()) else 0,
     lost_minutes: draft.quiet.map(gaps => night - gaps.longest.minutes()).sorted_by(lost => -lost),
     quiet_stretches: draft.quiet.sum(gaps => gaps.count),
@@ -153,7 +146,11 @@ fn Search.choose_hush(edit self) -> Hush {
     else => max(longest.to - minutes, 0)         // The quiet begins earlier.
   }
 
-  Hush { span: Span { from, to: from + minutes }, room: if @rng.chance(0.8) { room } else { none } }
+  Hush {
+    span: Span { from, to: from + minutes },
+    room: if @rng.chance(0.8) { room } else { none },
+    favor: if @favor is not none and @rng.chance(0.7) { @favor } else { none },
+  }
 }
 
 // Picks chores that break the hush or have no slot. To free some workers, it adds a few that start
