@@ -36,7 +36,7 @@ fn stop(exit: Exit, message: Str) -> u8 {
 }
 
 // Apart from --help, all that's printed is one report, on the comparison for the ward that was
-// read. A favored room gets no less in it than it would have otherwise.
+// read. Favoring a room changes only the new plan, and only if that room gains.
 claim never uses Stdout except [io.write_stdout, cli.read, cli.report]
 
 claim before io.write_stdout(printed) {
@@ -45,11 +45,12 @@ claim before io.write_stdout(printed) {
 
 claim before report(night, comparison) {
   any ward_file.parse(_) returned parsed { parsed.0 == night and parsed.1 == comparison.ward }
-    and any Comparison.for_ward(_, _) returned made {
-      match comparison.favored {
+    and any Comparison.for_ward(ward, effort) returned made {
+      ward == comparison.ward and effort == Effort.for_ward(ward) and match comparison.favored {
         none => identical(made, comparison)
         some(room) => comparison.old_plan == made.old_plan
-          and comparison.new_plan.quiet_in(room) >= made.new_plan.quiet_in(room)
+          and (comparison.new_plan.quiet_in(room) > made.new_plan.quiet_in(room)
+            or comparison.new_plan == made.new_plan)
       }
     }
 }
