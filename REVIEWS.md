@@ -45,3 +45,57 @@ Apart from the above, nothing was found wrong.
 - Files that were empty, cut short, doubled, in UTF-16, with a byte order mark or with repeated keys. Odd numbers, times and names, nights of 1 and 1,439 minutes, and no chores or no workers.
 - A misspelled, repeated or missing `--favor` name, links to the program and the file, the report piped back in, and a full or closed output.
 - An old module that prints, whose text goes to standard error, and one that takes 40 seconds, which is waited for.
+
+## 2027-01-09, second review, at 22e0d69
+The program hasn't changed since the review above, whose findings aren't repeated here.
+
+### Bugs, worst first
+
+**1. Two easy gaps make a large ward take minutes longer, and cost its worst-off room quiet.**
+
+This adds a cleaner to test/large_ward.py's ward, who sweeps and then mops at once, twice in the night. Nobody else can do those chores, and the cleaner can do no others.
+
+```python
+import json, sys
+sys.path.insert(0, "test")
+from large_ward import make_ward
+ward = make_ward(halls=300)
+ward["workers"].append({"name": "Cleaner", "skills": ["mop"]})
+job = {"at": ["Hall 0"], "decibels": 65, "minutes": 5, "window": "21:00-07:00", "skill": "mop"}
+for s in "AB":
+    ward["chores"] += [{"name": f"Sweep {s}", **job},
+                       {"name": f"Mop {s}", **job, "after": [{"chore": f"Sweep {s}", "at_most": 0}]}]
+print(json.dumps(ward))
+```
+
+Pipe that into `tmp/main -`, with and without the `after` field. Each run exits with 0. The table has its time, and the worst-off room's quiet.
+
+| Halls | Chores | Without the two gaps | With them |
+|-|-|-|-|
+| 30 | 304 | 5 s, 3h 55m | 7 s, 3h 55m |
+| 100 | 1,004 | 11 s, 3h 40m | 19 s, 3h 40m |
+| 300 | 3,004 | 27 s, 3h 36m | **97 s, 3h 15m** |
+| 1,000 | 10,004 | 120 s, 3h 03m | **930 s, 2h 51m** |
+
+The last row was timed beside other runs, on four cores.
+
+- **The right answer** is about the same time, and no less quiet. README.md says that "a few gaps for each chore add little", and here there are two in all. They needn't cost the worst-off room anything: take the timetable without gaps, and move the cleaner's four chores to 21:00-21:20, in order. That keeps both gaps, and still gives 3h 36m and 3h 03m.
+- **The program** takes up to eight times as long, and says "The old module couldn't fit every chore in". On the largest ward, its 2h 51m is less than the 3h 02m that the old plan gives without the gaps. README.md does allow the search to fall short, so the time is the clearer fault.
+- **Only very large wards suffer.** Up to 1,000 chores, it costs seconds.
+
+### For the owner to decide
+README.md or NOTES.md allows each of these, but they could hurt a user.
+
+- **Two tight gaps can remove the old plan from a nearly empty night, and SPEC.md's promise with it.** Take one room, one worker, and the four five-minute chores above, with the whole night as their window. The report says "The old module couldn't fit every chore in", and shows no old plan, though there are 20 minutes of work in eight hours. The same four chores removed the old plan from every ward in the table, so no room was promised anything, and `--favor` would have had no floor. Should the old plan survive this?
+- **Favoring a room can cost unrelated rooms an hour, which the favored room doesn't need.** To `make_ward(halls=30)`, add rooms P and Q with no links, and a worker with only the skill "own". Add three chores that need it, each of 10 minutes and 65 dB: one at P fixed at 21:00, one at Q fixed at 03:00, and one at both with the window 23:00-05:00. `--favor P` gains P 10 minutes, at Q's cost alone. Yet 36 of the other 120 rooms lose quiet, and 28 gain. Room 51 falls from 7h 10m to 6h 00m. Leaving those rooms as they were would give P just as much, and would rank higher by NOTES.md, though only by minutes. That was so on four of six such wards. Does the ticket's "choose as today" mean that they should be left alone?
+- **From 1,000 chores, the timetable misses gains that one move would give, with no room losing.** In `make_ward(halls=100)`, moving Chore 937 from 01:13 to 21:36, with Worker 1, gives Room 148 another 47 minutes. There were no such chores in the wards of 40 and 300, 8 in that of 1,000, 79 in 3,000, and 251 in 10,000, where the best was worth 125 minutes. README.md warns that the search can fall short, but names only chores that have to move together.
+
+### What was tried
+Apart from the above, nothing was found wrong.
+
+- 2,000 generated wards of 5 to 14 chores, with skills, shifts, breaks and gaps, against a separate solver that tries every plan on a 15-minute grid, and a model of NOTES.md's old plan. All 464 clashes were real, none of the 264 wards that exited with 1 had a plan on that grid, and the old starts always matched. Of the 1,272 timetables, the solver never beat one for the favored room, and beat one for the worst-off room, by 15 minutes. It didn't finish on 22.
+- Wards with a known best answer, of 12 to 1,000 rooms with 2 to 5 chores each. All came within 10 minutes of it.
+- Wards of 100 to 1,000 chores on which the old module gives up, unheard chores in the way, chains of up to 60, 400 tied pairs, one chore that many others follow, 3,000 rooms, and 300 workers.
+- Huge decibels, a threshold of 0, repeated links and links from a place to itself, nulls, and names that are very long, or have NULs, emoji, or Chinese or right-to-left text. Rooms named `--help`, `--` and `-h`, `--favor=A`, and a favored name that isn't UTF-8 or is composed differently.
+- An empty environment, the C locale, a hostile PYTHONPATH or PYTHONHOME, and a working folder with its own night_rota.py or heapq.py. A folder, a pipe or two files as the ward, and the program copied to an odd path, with and without main.foreign.
+- Not tried to the end: signals, and a closed standard input or standard error.
