@@ -124,19 +124,24 @@ test "an exception in Python is reported" with scenarios, OldModule = BrokenModu
   })
 }
 
+const two_rooms = `"Room 1", "Room 2"`
+
 // Both rooms hear the hall, and only Room 2 hears the sluice.
-fn run_ward(
-  workers: Str,
-  chores: [Text],
-  options: Str = "",
-  rooms: Str = `"Room 1", "Room 2"`,
-) -> CommandResult {
-  input = `{"night": "22:00-06:00", "places": ["Hall", "Sluice"], `
+fn hall_ward(workers: Str, chores: [Text], rooms: Str = two_rooms) -> Text {
+  `{"night": "22:00-06:00", "places": ["Hall", "Sluice"], `
     + `"links": [{"between": ["Hall", "Room 1"], "loss_db": 20}, `
     + `{"between": ["Hall", "Room 2"], "loss_db": 20}, `
     + `{"between": ["Sluice", "Room 2"], "loss_db": 20}], `
     + "\"rooms\": [{rooms}], \"workers\": [{workers}], \"chores\": [{chores.join(", ")}]}"
-  run_command("{options} -", input: input)
+}
+
+fn run_ward(
+  workers: Str,
+  chores: [Text],
+  options: Str = "",
+  rooms: Str = two_rooms,
+) -> CommandResult {
+  run_command("{options} -", input: hall_ward(workers, chores, rooms))
 }
 
 test "a chore may come after one that's listed later" with scenarios {
@@ -577,5 +582,35 @@ test "--favor can't be given twice" with scenarios {
 test "the help describes --favor" with scenarios {
   with_tool(() => {
     expect run_command("--help").stdout.contains("--favor ROOM  give this room the longest quiet")
+  })
+}
+
+test "the last line names the favored room as the tables do" with scenarios {
+  (name, in_json, shown) = each(
+    ("Room 1\nBed A", `Room 1\nBed A`, "Room 1\u{fffd}Bed A"),
+    ("Room 1\u{1b}[2K\rRoom 2", `Room 1\u001b[2K\rRoom 2`, "Room 1\u{fffd}[2K\u{fffd}Room 2"),
+  )
+
+  linen =
+    `{"name": "Linen", "at": ["Hall"], "decibels": 65, "minutes": 20, ` + `"window": "01:00-05:00"}`
+  input = hall_ward(`{"name": "Ana"}`, [linen]).replace("Room 1", in_json)
+  stdout = """
+    Timetable for the night, 22:00-06:00
+
+    Time         Chore  Worker  Old start  Heard in
+    04:40-05:00  Linen  Ana     01:00      {shown}, Room 2
+
+    Longest unbroken quiet
+
+    {"Room".pad_end(shown.char_count())}  Old plan               New plan                Change
+    {shown}    4h 40m  01:20-06:00    6h 40m  22:00-04:40  +2h 00m
+    {"Room 2".pad_end(shown.char_count())}    4h 40m  01:20-06:00    6h 40m  22:00-04:40  +2h 00m
+
+    The worst-off room gets 6h 40m of unbroken quiet, against 4h 40m under the old plan.
+    {shown} was favored, and gets 6h 40m of unbroken quiet, against 4h 40m under the old plan.
+
+    """
+  with_tool(() => {
+    expect run_command("--favor '{name}' -", input: input) == CommandResult { stdout }
   })
 }
