@@ -1,6 +1,7 @@
 import random
 import ./clock { Period, Time }
 import ./comparison { NoTimetable, Plan }
+import ./old_module { OldModule }
 import ./sample_wards { cramped, random_ward, tied_ward, tiny, usual }
 import ./search { Effort }
 import ./ward { Gap, Minute, Ward }
@@ -167,4 +168,40 @@ test "whatever the chores are named, just the fixed ones are printed as fixed" (
   marks =
     lines[3..5].map(line => line.cut_text("Ana").0.trim_end().lower_ascii().ends_with("(fixed)"))
   expect lines[3].starts_with("01:00") and marks == [true, false]
+}
+
+// Control codes, line and paragraph separators, direction marks, and their harmless neighbors.
+fn awkward_chars() -> List<Char> {
+  [(0, 0xa1), (0x61b, 0x61e), (0x200d, 0x2031), (0x2065, 0x206b)].flat_map(((from, to)) => {
+    List.filled_by(to - from, n => Char.of(u32(from + n)) else panic("none is a surrogate"))
+  })
+}
+
+test "no name adds a line or a control code, and a room is named alike throughout" (seed: Int) {
+  var rng = random.new(seed), ward = tied_ward(seed, tiny)
+  plain = ward
+  chars = awkward_chars()
+  marks = rng.sample(chars, 40).map(c => "{c}x").join("")
+  for edit room in ward.rooms { room += marks }
+  for edit worker in ward.workers { worker.name += marks }
+  for edit chore in ward.chores { chore.name += marks }
+
+  effort = Effort { attempts: 1, moves: 200 }
+  night = Night {
+    period: Period { from: Time { since_midnight: 0 }, to: Time { since_midnight: 16 } },
+  }
+
+  has_old_plan = each(true, false)
+  reports = [plain, ward].map(named => {
+    if not has_old_plan { OldModule.earliest_plan.answer_next(none) }
+    report(night, Comparison.for_ward(named, effort).favoring(2, effort))
+  }) catch NoTimetable(_) {
+    return
+  }
+
+  expect reports[1].count("\n") == reports[0].count("\n")
+  expect reports[1].char_list().all(c => c == '\n' or not c.is_unsafe_to_print())
+
+  [.., room_row, _, _, last_line] = reports[1].lines() else panic("the report has those lines")
+  expect last_line.starts_with("{cells(room_row)[0]} was favored")
 }
