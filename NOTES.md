@@ -14,6 +14,7 @@
 8. A file is refused for clashing gaps only if no timing could keep them, however many staff there were.
 9. A favored room never gets less quiet than it would without `--favor`, or than it had under the old plan.
 10. `--favor` doesn't change the old plan, and has no effect on a run that doesn't give it.
+11. No name can add a line or a control code to the report.
 
 ## Other rules
 - Of two plans, the better gives more quiet to the worst-off room, then to the next worst, and so on. A tie goes to the plan that breaks the rooms' nights into fewer pieces, and then to the one with fewer noisy minutes.
@@ -33,6 +34,7 @@
 - A shift or a break may reach outside the night, and that part is ignored. A period whose ends are equal is refused.
 - A file is refused if it has an unknown field, names a place that it doesn't declare, or needs a skill that no worker has.
 - Two workers, two chores, or two rooms or places can't share a name, even if it differs in case, in how wide its spaces are or in characters that can't be seen or printed. A name with nothing else in it is refused as blank.
+- The report shows each control character in a name as �, and leaves out invisible direction marks. It does so alike in the tables and in the last line.
 - A chore with a window is refused if its name ends in "(fixed)", which is how the timetable marks a fixed one.
 - An `after` entry is refused, naming the chore that has it, if it names its own chore, one that's already in that list or one that isn't spelled exactly so in the file, or if `at_least` exceeds `at_most`.
 - When gaps clash, the message names at least two chores in the clash.

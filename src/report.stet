@@ -88,9 +88,13 @@ fn verdict(comparison: Comparison) -> Text {
 fn favor_line(comparison: Comparison) -> Text {
   room = comparison.favored else return ""
   now = duration(comparison.new_plan.quiet_in(room))
-  opening = "{comparison.ward.rooms[room]} was favored, and gets {now} of unbroken quiet"
-  old_plan = comparison.old_plan else return "{opening}.\n"
-  "{opening}, against {duration(old_plan.quiet_in(room))} under the old plan.\n"
+  against = comparison.old_plan.map(
+    plan => ", against {duration(plan.quiet_in(room))} under the old plan"
+  ) else ""
+  line = "{comparison.ward.rooms[room]} was favored, and gets {now} of unbroken quiet{against}."
+
+  // As a table of one cell, it shows any unsafe character in the name just as the others do.
+  unicode.format_table([[line]], [])
 }
 
 fn clock_times(night: Night, span: Span) -> Text {
