@@ -614,3 +614,81 @@ test "the last line names the favored room as the tables do" with scenarios {
     expect run_command("--favor '{name}' -", input: input) == CommandResult { stdout }
   })
 }
+
+const sweeps_and_mops: List<Text> = [
+  `{"name": "Sweep west", "at": ["Hall"], "decibels": 65, "minutes": 10, `
+    + `"window": "00:00-04:55", "skill": "cleaner"}`,
+  `{"name": "Sweep east", "at": ["Hall"], "decibels": 65, "minutes": 10, `
+    + `"window": "00:05-05:00", "skill": "cleaner"}`,
+  `{"name": "Mop west", "at": ["Hall"], "decibels": 65, "minutes": 20, "window": "00:00-04:55", `
+    + `"skill": "cleaner", "after": [{"chore": "Sweep west", "at_most": 0}]}`,
+  `{"name": "Mop east", "at": ["Hall"], "decibels": 65, "minutes": 20, "window": "00:05-05:00", `
+    + `"skill": "cleaner", "after": [{"chore": "Sweep east", "at_most": 0}]}`,
+]
+
+test "mopping straight after sweeping, twice, leaves an old plan" with scenarios {
+  workers = `{"name": "Ben", "skills": ["cleaner"]}`
+  stdout = """
+    Timetable for the night, 22:00-06:00
+
+    Time         Chore       Worker  Old start  Heard in
+    04:00-04:10  Sweep west  Ben     00:00      Room 1, Room 2
+    04:10-04:30  Mop west    Ben     00:10      Room 1, Room 2
+    04:30-04:40  Sweep east  Ben     00:30      Room 1, Room 2
+    04:40-05:00  Mop east    Ben     00:40      Room 1, Room 2
+
+    Order of chores
+
+    First       Then      Gap     Allowed
+    Sweep west  Mop west  0h 00m  0h 00m to 0h 00m
+    Sweep east  Mop east  0h 00m  0h 00m to 0h 00m
+
+    Longest unbroken quiet
+
+    Room    Old plan               New plan                Change
+    Room 1    5h 00m  01:00-06:00    6h 00m  22:00-04:00  +1h 00m
+    Room 2    5h 00m  01:00-06:00    6h 00m  22:00-04:00  +1h 00m
+
+    The worst-off room gets 6h 00m of unbroken quiet, against 5h 00m under the old plan.
+
+    """
+  with_tool(() => {
+    expect run_ward(workers, sweeps_and_mops) == CommandResult { stdout }
+  })
+}
+
+test "that old plan's promise limits a favored room" with scenarios {
+  workers = `{"name": "Ben", "skills": ["cleaner"]}, {"name": "Noor", "skills": ["nurse"]}`
+  check: Text = `{"name": "Check", "at": ["Room 2"], "decibels": 50, "minutes": 5, `
+    + `"fixed": "00:30", "skill": "nurse"}`
+  stdout = """
+    Timetable for the night, 22:00-06:00
+
+    Time         Chore          Worker  Old start  Heard in
+    00:00-00:10  Sweep west     Ben     00:00      Room 1, Room 2
+    00:10-00:30  Mop west       Ben     00:10      Room 1, Room 2
+    00:30-00:40  Sweep east     Ben     00:30      Room 1, Room 2
+    00:30-00:35  Check (fixed)  Noor    00:30      Room 2
+    00:40-01:00  Mop east       Ben     00:40      Room 1, Room 2
+
+    Order of chores
+
+    First       Then      Gap     Allowed
+    Sweep west  Mop west  0h 00m  0h 00m to 0h 00m
+    Sweep east  Mop east  0h 00m  0h 00m to 0h 00m
+
+    Longest unbroken quiet
+
+    Room    Old plan               New plan               Change
+    Room 1    5h 00m  01:00-06:00    5h 00m  01:00-06:00    none
+    Room 2    5h 00m  01:00-06:00    5h 00m  01:00-06:00    none
+
+    The worst-off room gets 5h 00m of unbroken quiet, against 5h 00m under the old plan.
+    Room 1 was favored, and gets 5h 00m of unbroken quiet, against 5h 00m under the old plan.
+
+    """
+  with_tool(() => {
+    expect run_ward(workers, sweeps_and_mops + [check], "--favor 'Room 1'")
+      == CommandResult { stdout }
+  })
+}
