@@ -1,6 +1,6 @@
 // These tests call the real Python.
 import ./narrowing
-import ./sample_wards { short_staffed, tied_ward, tiny, usual }
+import ./sample_wards { cleaning_ward, short_staffed, tied_ward, tiny, usual }
 import ./ward { Chore, Minute, Span, Timing, Worker }
 
 fn chore(name: Text, from: Minute, to: Minute) -> Chore {
@@ -103,4 +103,27 @@ test "many short-staffed wards get an old plan only by asking again and again, a
   }
 
   expect asked_again >= 10 and without_plan >= 10
+}
+
+test "staff with time to spare have an old plan for any short jobs, after few questions" {
+  ward = narrowing.narrowed(cleaning_ward(each(0..300)))
+  slots = old_plan(ward) else panic("the jobs fill less than half of the night")
+  expect rules.is_valid(ward, slots)
+  expect OldModule.earliest_plan.calls.size <= 2 * ward.chores.size
+}
+
+test "one cleaner sweeps and mops each hall in turn, as early as allowed" {
+  halls = each(1..8)
+  mop = Chore { ..chore("Mop", 30, 480), minutes: each(5, 10, 20) }
+  ward = narrowing.narrowed(Ward {
+    night_minutes: 480,
+    rooms: ["A"],
+    workers: [Worker { name: "Ana" }],
+    chores: List.filled(halls, chore("Sweep", 30, 480)) + List.filled(halls, mop),
+    gaps: List.filled_by(halls, hall => Gap { first: hall, then: halls + hall, at_most: 0 }),
+  })
+
+  sweeps = List.filled_by(halls, hall => 30 + hall * (10 + mop.minutes))
+  slots = old_plan(ward) else []
+  expect slots.map(slot => Int(slot.start)) == sweeps + sweeps.map(start => start + 10)
 }

@@ -95,3 +95,30 @@ pub fn tied_ward(seed: Int, shape: Shape) -> Ward {
 
   Ward { ..ward, gaps }
 }
+
+// Up to three cleaners have a few jobs, each of two or three chores that follow closely on one
+// another. The chores are listed in any order, and any one cleaner would have time for them all.
+pub fn cleaning_ward(seed: Int) -> Ward {
+  var rng = random.new(seed), gaps = List<Gap>()
+  job_sizes = List.filled_by(rng.between(2, 5), _ => rng.between(2, 3))
+  var positions = List.filled_by(job_sizes.sum(), i => Size(i))
+  rng.shuffle(edit positions)
+
+  at_most = [0, 5, 10, 20][rng.below(4)]
+  var done = 0
+  for size in job_sizes {
+    for at in done + 1..done + size {
+      gaps.push(Gap { first: positions[at - 1], then: positions[at], at_most })
+    }
+
+    done += size
+  }
+
+  chores = positions.map(_ => {
+    timing = Timing.window(Span { from: 15 * rng.below(2), to: 480 - 15 * rng.below(2) })
+    Chore { name: "Chore", minutes: rng.between(5, 15), timing, heard_by: [0] }
+  })
+
+  workers = List.filled(rng.between(1, 3), Worker { name: "Cleaner" })
+  Ward { night_minutes: 480, rooms: ["A"], workers, chores, gaps }
+}
