@@ -15,6 +15,7 @@
 9. A favored room never gets less quiet than it would without `--favor`, or than it had under the old plan.
 10. `--favor` doesn't change the old plan, and has no effect on a run that doesn't give it.
 11. No name can add a line or a control code to the report.
+12. Putting a job off (step 3 below) never costs a ward an old plan that the other steps would give it.
 
 ## Other rules
 - Of two plans, the better gives more quiet to the worst-off room, then to the next worst, and so on. A tie goes to the plan that breaks the rooms' nights into fewer pieces, and then to the one with fewer noisy minutes.
@@ -43,7 +44,10 @@
 - The old module knows nothing of order, so the old plan is what careful staff would get from it:
   1. It's given each window narrowed to the starts that windows, fixed times and gaps together allow, staff aside. A narrowed chore doesn't become fixed.
   2. If its plan breaks gaps, earliest starts are raised, for all broken gaps at once, and it's asked again. For a gap that's too short, the later chore's earliest start becomes the first that would keep it, with the other chore where that plan put it. For one that's too long, the earlier chore's does. The largest raise wins, and latest starts stay.
-  3. Its first plan that keeps every gap is the old plan. If it gives up, there's none. Nor would there be if an earliest start passed the latest, but step 1 rules that out.
+  3. **One job at a time.** Chores that are tied by `at_most` gaps make a job. If a gap is too long, and a job that began later is in its way, that job is put off, in place of all step 2's raises for that plan.
+     - A job is in the way if it has the later chore's worker during the first minutes in which that chore could have been done. If the gap's two chores went to different workers, only a job with a too-long gap of its own counts. Of jobs that begin together, the file's order says which is later.
+     - The chore with which it begins is raised to the end of those minutes, if its window allows, and the windows are narrowed again as in step 1.
+  4. Its first plan that keeps every gap is the old plan. If it gives up after a job was put off, the steps are done again without step 3. Otherwise, if it gives up, there's no old plan. Step 1 rules out an earliest start that passes the latest.
 - With no old plan, a timetable is still sought, the report says that the old one is missing, and the worst-off room is promised nothing. So favoring one room may then leave another with no quiet at all.
 - If the old module says that a chore is heard somewhere that the ward doesn't have, that's a failure of the module. So is a plan that breaks the windows it was given, narrowed and raised as they are.
 - The old module is the stand-in, legacy/night_rota.py, and it respects the staff. It books fixed chores first, and then the others in order of their latest start, each with whichever worker can begin soonest. So it may give up on an easy ward, as when it gives the only porter a fixed chore that anyone could do.

@@ -47,48 +47,137 @@ test "a module that ignores a raised start is wrong, and isn't asked forever" {
   expect old_plan(sweep_and_mop(Gap { first: 0, then: 1, at_most: 20 })) fails WrongAnswer.plan
 }
 
-// Steps 2 and 3 as NOTES.md words them. A start is raised a minute at a time until it would do.
-fn plain_old_plan(ward: Ward) -> List<Slot>? {
-  var earliest = ward.chores.map(job => job.earliest_start())
+// The steps as NOTES.md words them. It also says whether a job was put off.
+fn plain_steps(ward: Ward, has_step_3: Bool) -> (List<Slot>?, Bool) {
+  var earliest = ward.chores.map(job => job.earliest_start()), has_put_off = false
   loop {
-    var chores = ward.chores
-    for i, job in ward.chores {
-      if earliest[i] > job.latest_start() { return none }
-      if job.timing is :window(window) {
-        chores[i].timing = Timing.window(Span { from: earliest[i], to: window.to })
-      }
+    chores = with_earliest(ward, earliest) else return (none, has_put_off)
+    slots = OldModule.earliest_plan(chores, ward.workers) else return (none, has_put_off)
+    if rules.is_valid(ward, slots) { return (slots, has_put_off) }
+
+    if has_step_3 and plain_step_3(ward, slots, edit earliest) {
+      has_put_off = true
+    } else {
+      plain_step_2(ward, slots, edit earliest)
     }
-
-    slots = try OldModule.earliest_plan(chores, ward.workers)
-    var keeps_all = true
-    for gap in ward.gaps {
-      length = ward.chores[gap.first].minutes
-      first_end = slots[gap.first].start + length
-      then_start = slots[gap.then].start
-      most = gap.at_most else 1439
-      if gap.at_least <= then_start - first_end <= most { continue }
-
-      keeps_all = false
-      if then_start - first_end < gap.at_least {
-        while earliest[gap.then] - first_end < gap.at_least { earliest[gap.then] += 1 }
-      } else {
-        while then_start - (earliest[gap.first] + length) > most { earliest[gap.first] += 1 }
-      }
-    }
-
-    if keeps_all { return slots }
   }
+}
+
+fn with_earliest(ward: Ward, earliest: [Int]) -> List<Chore>? {
+  var chores = ward.chores
+  for i, job in ward.chores {
+    if earliest[i] > job.latest_start() { return none }
+    if job.timing is :window(window) {
+      chores[i].timing = Timing.window(Span { from: earliest[i], to: window.to })
+    }
+  }
+
+  chores
+}
+
+// A start is raised a minute at a time until it would do.
+fn plain_step_2(ward: Ward, slots: [Slot], edit earliest: List<Int>) {
+  for gap in ward.gaps {
+    length = ward.chores[gap.first].minutes
+    first_end = slots[gap.first].start + length
+    then_start = slots[gap.then].start
+    most = gap.at_most else 1439
+    if then_start - first_end < gap.at_least {
+      while earliest[gap.then] - first_end < gap.at_least { earliest[gap.then] += 1 }
+    } else if then_start - first_end > most {
+      while then_start - (earliest[gap.first] + length) > most { earliest[gap.first] += 1 }
+    }
+  }
+}
+
+// Returns whether any job was put off.
+fn plain_step_3(ward: Ward, slots: [Slot], edit earliest: List<Int>) -> Bool {
+  too_long = ward.gaps.filter(gap => {
+    slots[gap.then].start - slots[gap.first].start - ward.chores[gap.first].minutes
+      > (gap.at_most else 1439)
+  })
+
+  // Each job is in order of its starts, and so are the jobs.
+  all_jobs = plain_jobs(ward)
+    .map(job => job.sorted_by(i => (slots[i].start, i)))
+    .sorted_by(job => (slots[job[0]].start, job[0]))
+  var has_put_off = false
+  for gap in too_long {
+    worker = slots[gap.then].worker
+    from = slots[gap.first].start + ward.chores[gap.first].minutes + gap.at_least
+    wanted = List.filled_by(ward.chores[gap.then].minutes, n => from + n)
+    own = all_jobs.find_where(job => job.has(gap.first)) else panic("the gap has an at_most")
+    for job in all_jobs[own + 1..] {
+      has_worker = job.any(i => {
+        slots[i].worker == worker
+          and wanted.any(minute => 0 <= minute - slots[i].start < ward.chores[i].minutes)
+      })
+
+      counts = slots[gap.first].worker == worker or too_long.any(other => job.has(other.first))
+      if has_worker and counts and from + wanted.size <= ward.chores[job[0]].latest_start() {
+        earliest[job[0]] = max(earliest[job[0]], from + wanted.size)
+        has_put_off = true
+      }
+    }
+  }
+
+  if has_put_off {
+    chores = with_earliest(ward, earliest) else panic("each window allowed it")
+    narrowed = narrowing.narrowed(Ward { ..ward, chores }) catch _ {
+      panic("the latest starts are left")
+    }
+
+    earliest = narrowed.chores.map(job => job.earliest_start())
+  }
+
+  has_put_off
+}
+
+fn plain_jobs(ward: Ward) -> List<List<Size>> {
+  var found = List<List<Size>>()
+  for gap in ward.gaps.filter(gap => gap.at_most is not none) {
+    joined = found.filter(job => job.has(gap.first) or job.has(gap.then))
+    found.retain(job => not joined.has(job))
+    found.push(Set.of(joined.flat_map(job => job) + [gap.first, gap.then]).keys())
+  }
+
+  found
+}
+
+fn plain_old_plan(ward: Ward) -> List<Slot>? {
+  (slots, has_put_off) = plain_steps(ward, has_step_3: true)
+  if slots is none and has_put_off { plain_steps(ward, has_step_3: false).0 } else { slots }
 }
 
 test "the module is asked just what a plain model asks it, and the old plan is the same" (
   seed: Int,
 ) {
-  ward = narrowing.narrowed(tied_ward(seed, each(tiny, short_staffed, usual)))
+  drawn = each(tied_ward(seed, each(tiny, short_staffed, usual)), cleaning_ward(seed))
+  ward = narrowing.narrowed(drawn)
   slots = old_plan(ward)
   asked = OldModule.earliest_plan.calls.map(call => call.args.chores)
   expect slots == plain_old_plan(ward)
   expect OldModule.earliest_plan.calls.map(call => call.args.chores) == asked + asked
   if slots is some(plan) { expect rules.is_valid(ward, plan) }
+}
+
+test "putting jobs off costs no ward its old plan, though some need a second try" {
+  var second_tries = 0
+  for seed in 0..400 {
+    ward = narrowing.narrowed(tied_ward(seed, short_staffed))
+    if plain_steps(ward, has_step_3: false).0 is none { continue }
+    expect old_plan(ward) is not none
+    if plain_steps(ward, has_step_3: true).0 is none { second_tries += 1 }
+  }
+
+  expect second_tries > 0
+}
+
+test "a ward with no at_most gets its old plan by raising alone" (seed: Int) {
+  drawn = each(tied_ward(seed, short_staffed), cleaning_ward(seed))
+  ward =
+    narrowing.narrowed(Ward { ..drawn, gaps: drawn.gaps.map(gap => Gap { ..gap, at_most: none }) })
+  expect old_plan(ward) == plain_steps(ward, has_step_3: false).0
 }
 
 test "many short-staffed wards get an old plan only by asking again and again, and many get none" {
