@@ -212,3 +212,25 @@ fn longest_silences(ward: Ward, slots: [Slot]) -> List<Int> {
     night.split('#').map(silence => Int(silence.size)).max() else 0
   })
 }
+
+// Room C hears only the bins, which are Ben's, so nothing joins them to room A.
+test "going back to the old plan for a favored room leaves other chores where they were" {
+  var ward = rival_rooms(Chore { ..chore("Linen", 10, 40, 75), skill: "linen" })
+  ward.chores[0].skill = "linen"
+  ward.chores.push(Chore { ..chore("Bins", 10, 30, 100), skill: "bins", heard_by: [2] })
+  ward.rooms.push("C")
+  ward.workers = [
+    Worker { name: "Ana", skills: ["linen"] },
+    Worker { name: "Ben", skills: ["bins"] },
+  ]
+  OldModule.earliest_plan.answer_next(some([
+    Slot { start: 0, worker: 0 },
+    Slot { start: 65, worker: 0 },
+    Slot { start: 30, worker: 1 },
+  ]))
+
+  unfavored = Comparison.for_ward(ward, quick)
+  expect unfavored.old_plan?.minutes() == [65, 25, 60]
+    and unfavored.new_plan.minutes() == [50, 50, 90]
+  expect unfavored.favoring(0, Effort { attempts: 0, moves: 0 }).new_plan.minutes() == [65, 25, 90]
+}

@@ -1,10 +1,10 @@
 #!/usr/bin/env python3
-"""Favors a room of a large ward with gaps, and compares the report with the one without the option."""
+"""Favors rooms of large wards, and compares each report with the one without the option."""
 import re
 import sys
 
 sys.dont_write_bytecode = True
-from large_ward import check, duration, report
+from large_ward import check, duration, make_ward, report
 from tied_ward import check_gaps, make_tied_ward
 
 
@@ -19,7 +19,25 @@ def old_starts(output):
     return {row[1]: row[3] for row in rows}
 
 
+def check_other_rooms_are_left_alone():
+    """Rooms P and Q have their own worker, and no link to the thirty halls."""
+    ward = make_ward(halls=30)
+    ward["rooms"] += ["P", "Q"]
+    ward["workers"].append({"name": "Own worker", "skills": ["own"]})
+    own = {"decibels": 65, "minutes": 10, "skill": "own"}
+    ward["chores"] += [
+        {"name": "At P", "at": ["P"], "fixed": "21:00", **own},
+        {"name": "At Q", "at": ["Q"], "fixed": "03:00", **own},
+        {"name": "At both", "at": ["P", "Q"], "window": "23:00-05:00", **own},
+    ]
+    usual, favored = report(ward), report(ward, "--favor", "P")
+    assert "P was favored, and gets 7h 50m" in favored and re.search(r"(?m)^P .*  7h 40m  21:10-04:50 ", usual)
+    before, after = (re.findall(r"(?m)^\S+  Chore .*", output) for output in (usual, favored))
+    assert len(before) == 300 and after == before
+
+
 if __name__ == "__main__":
+    check_other_rooms_are_left_alone()
     ward = make_tied_ward(halls=30)
     usual = report(ward)
     before = quiet_by_room(usual)
