@@ -1,6 +1,7 @@
 // The new plan beside the old one. Neither Python nor the search is proved, so their plans are
 // checked here, and the claims say that no Comparison can skip those checks.
 import ./careful_staff
+import ./links
 import ./narrowing { Clash }
 import ./old_module { OldModule, WrongAnswer }
 import ./placing { Favor }
@@ -143,6 +144,11 @@ pub fn Comparison.favoring(self, room: Size, effort: Effort) -> Comparison {
 
   // The room never loses by being favored, and nothing changes for the others unless it gains.
   claim result.new_plan.quiet_in(room) > @new_plan.quiet_in(room) or result.new_plan == @new_plan
+
+  // A chore that isn't joined to the room keeps its start and its worker.
+  claim every i in 0..@ward.chores.size {
+    links.is_joined(@ward, room, i) or result.new_plan.slots[i] == @new_plan.slots[i]
+  }
 
   // Both plans keep the promise, so the one that's better for the room is the one to beat.
   start = if @old_plan is some(plan) and plan.quiet_in(room) > @new_plan.quiet_in(room) {

@@ -172,6 +172,44 @@ test "they still hold when a room is favored, and that room never loses by it" (
   expect now[room] >= earlier[room] and now.sorted()[0] >= earlier.sorted()[0]
 }
 
+// Puts the wards in one file. Each ward's chores need its own staff.
+fn side_by_side(wards: [Ward]) -> Ward {
+  var rooms = List<Text>(), workers = List<Worker>(), chores = List<Chore>(), gaps = List<Gap>()
+  for side, ward in wards {
+    gaps += ward.gaps.map(gap => Gap {
+      ..gap,
+      first: chores.size + gap.first,
+      then: chores.size + gap.then,
+    })
+
+    chores += ward.chores.map(job => Chore {
+      ..job,
+      skill: "{side} {job.skill else "any"}",
+      heard_by: job.heard_by.map(room => Size(rooms.size + room)),
+    })
+
+    workers += ward.workers.map(worker => {
+      Worker { ..worker, skills: (worker.skills + ["any"]).map(skill => "{side} {skill}") }
+    })
+
+    rooms += ward.rooms
+  }
+
+  Ward { night_minutes: wards[0].night_minutes, rooms, workers, chores, gaps }
+}
+
+test "favoring a room of one ward changes nothing in another that's in the same file" (seed: Int) {
+  shape = each(tiny, usual)
+  ward = side_by_side([random_ward(seed, shape), tied_ward(seed +% 1, shape)])
+  room = seed.floor_mod(ward.rooms.size)
+  unfavored = Comparison.for_ward(ward, quick) catch NoTimetable(_) { return }
+  favored = unfavored.favoring(room, quick)
+  expect_sound(ward, favored.new_plan)
+  for i, slot in favored.new_plan.slots {
+    if i / shape.chores != room / shape.rooms { expect slot == unfavored.new_plan.slots[i] }
+  }
+}
+
 fn expect_sound(ward: Ward, plan: Plan) {
   slots = plan.slots
   expect slots.size == ward.chores.size
