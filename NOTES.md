@@ -1,14 +1,14 @@
 # Notes
 
 ## Open questions
-- May `--favor` leave another room with less than the worst-off room had under the old plan? The ticket asks for the favored room's quiet to be "as long as it can be made", and on some wards that would break rule 5, which is SPEC.md's. The ticket doesn't lift that rule, so it's kept, and the favored room gets as much as it allows.
+None.
 
 ## Rules that must always hold
 1. Every chore happens exactly once, and starts and ends within its window.
 2. A chore that's marked fixed never moves.
 3. No worker does two things at once.
 4. Nobody is given a chore that they lack the skill for, or while they're off duty or on a break.
-5. The worst-off room's longest quiet is never shorter than the worst-off room's under the old plan, even if a room is favored.
+5. The worst-off room's longest quiet is never shorter than the worst-off room's under the old plan, even if a room is favored. That room gets the most that this allows.
 6. The quiet that's reported for a room is real: it hears no chore then, and has no longer stretch.
 7. Every gap is kept in any timetable that's printed, and in the old plan beside it. A gap is the minutes from the end of the chore that an `after` entry names to the start of the chore that has the entry.
 8. A file is refused for clashing gaps only if no timing could keep them, however many staff there were.
@@ -16,11 +16,13 @@
 10. `--favor` doesn't change the old plan, and has no effect on a run that doesn't give it.
 11. No name can add a line or a control code to the report.
 12. Putting a job off (step 3 below) never costs a ward an old plan that the other steps would give it.
+13. Favoring a room changes no chore that isn't joined to it. A chore is linked to the rooms that hear it, to the workers with the skill for it (all workers, if it needs none), and to the chores that share its gaps. It's joined to a room if a chain of links leads there.
 
 ## Other rules
 - Of two plans, the better gives more quiet to the worst-off room, then to the next worst, and so on. A tie goes to the plan that breaks the rooms' nights into fewer pieces, and then to the one with fewer noisy minutes.
 - With `--favor`, the better of two plans that keep rule 5 gives more quiet to the favored room. If they give it the same, they're ranked as above.
 - If no more quiet is found for the favored room than it gets without the option, the timetable is exactly the one without the option. If no timetable is found without the option, none is found with it.
+- A worker with the skill is linked to a chore even if they're off duty throughout its window.
 - The word after `--favor` is the room's name, even if it starts with a dash. A name that isn't a room's is refused before any plan is sought. The option can't be given twice, even for the same room.
 - The promise compares each plan's worst-off room, so a better-off room may lose quiet, and may even become the worst off. Rooms with 4h 30m and 2h 30m may get 4h 00m and 4h 30m.
 - Chores that are tied by tight gaps move together when that gains quiet.

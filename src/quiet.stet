@@ -20,6 +20,30 @@ pub spec fn is_longest_quiet(ward: Ward, slots: [Slot], room: Int, stretch: Span
   }
 }
 
+// A room's longest quiet depends only on the chores that it hears.
+pub proof fn unheard_chores_change_nothing(
+  ward: Ward,
+  a: [Slot],
+  b: [Slot],
+  room: Size,
+  in_a: Span,
+  in_b: Span,
+) {
+  require a.size == ward.chores.size, b.size == ward.chores.size
+  require every i, chore in ward.chores {
+    if chore.heard_by.has(room) { a[i] == b[i] }
+  }
+
+  require is_longest_quiet(ward, a, room, in_a), is_longest_quiet(ward, b, room, in_b)
+  claim in_a.to - in_a.from == in_b.to - in_b.from
+
+  prove every minute: Int {
+    is_noisy(ward, a, room, minute) == is_noisy(ward, b, room, minute)
+  }
+
+  prove is_quiet(ward, a, room, in_b.from, in_b.to) and is_quiet(ward, b, room, in_a.from, in_a.to)
+}
+
 // Says, for each minute of the night, whether the room hears a chore.
 fn noisy_minutes(ward: Ward, slots: [Slot], room: Size) -> List<Bool> {
   require slots.size == ward.chores.size
