@@ -1,5 +1,5 @@
 import ./narrowing { Clash }
-import ./sample_wards { cramped, random_ward, tied_ward, tiny, usual }
+import ./sample_wards { burst_ward, cramped, random_ward, tied_ward, tiny, usual }
 import ./ward { Chore, Gap, Length, Minute, Worker }
 
 const quick = Effort { attempts: 1, moves: 1_000 }
@@ -271,4 +271,54 @@ test "going back to the old plan for a favored room leaves other chores where th
   expect unfavored.old_plan?.minutes() == [65, 25, 60]
     and unfavored.new_plan.minutes() == [50, 50, 90]
   expect unfavored.favoring(0, Effort { attempts: 0, moves: 0 }).new_plan.minutes() == [65, 25, 90]
+}
+
+// This is the old module's plan for the night run backward, so the search has no part in it.
+fn as_late_as_allowed(ward: Ward) -> List<Slot> {
+  night = ward.night_minutes
+  backward = ward.chores.map(job => {
+    window = Span {
+      from: night - job.latest_start() - job.minutes,
+      to: night - job.earliest_start(),
+    }
+
+    Chore { ..job, timing: :window(window) }
+  })
+
+  slots = OldModule.earliest_plan(backward, ward.workers) else panic("the staff have time to spare")
+  List.filled_by(slots.size, i => Slot {
+    ..slots[i],
+    start: night - slots[i].start - backward[i].minutes,
+  })
+}
+
+test "however many chores a burst has, the ward gets at least what doing it last would give" {
+  count = each(10, 30, 40, 90, 200)
+  ward = burst_ward(each(0..6), count)
+  late = longest_silences(ward, as_late_as_allowed(ward))
+  comparison = Comparison.for_ward(ward, Effort { attempts: 1, moves: 50 * count })
+  expect_sound(ward, comparison.new_plan)
+  expect comparison.new_plan.least_quiet() >= late.sorted()[0]
+}
+
+// Room B's checks leave it more quiet if the burst stays early, so only the favor moves it.
+test "a burst of any size moves for a favored room, as far as the promise allows" {
+  count = each(24, 60, 200)
+  (check_at, quiet_after) = each((190, 400), (295, 350))
+  burst = Chore { ..chore("Bins", 5, 180, 420), skill: "bins", heard_by: [0, 1] }
+  check = Chore { name: "Check", minutes: 5, timing: :fixed(0), skill: "nurse", heard_by: [1] }
+  ward = Ward {
+    night_minutes: 480,
+    rooms: ["A", "B", "Worst off"],
+    workers: List.filled(count / 4, Worker { name: "Porter", skills: ["bins"] })
+      + List.filled(2, Worker { name: "Nurse", skills: ["nurse"] }),
+    chores: List.filled(count, burst)
+      + List.filled_by(1 + check_at / 90, i => Chore { ..check, timing: :fixed(check_at - 90 * i) })
+      + [Chore { ..check, minutes: 370, heard_by: [2] }],
+  }
+
+  effort = Effort { attempts: 1, moves: 50 * count }
+  usual_plan = Comparison.for_ward(ward, effort)
+  expect usual_plan.old_plan?.least_quiet() == 110 and usual_plan.new_plan.quiet_in(0) <= 280
+  expect usual_plan.favoring(0, effort).new_plan.quiet_in(0) == quiet_after
 }

@@ -122,3 +122,19 @@ pub fn cleaning_ward(seed: Int) -> Ward {
   workers = List.filled(rng.between(1, 3), Worker { name: "Cleaner" })
   Ward { night_minutes: 480, rooms: ["A"], workers, chores, gaps }
 }
+
+// Four rooms hear chores whose windows open by 01:00 and close at 05:00 or 05:30, on a night that
+// begins at 22:00. The staff could do them all in about two hours.
+pub fn burst_ward(seed: Int, count: Size) -> Ward {
+  var rng = random.new(seed)
+  halls: List<List<Size>> = [[0, 1], [2, 3], [1, 2], [0, 1, 2, 3]]
+  chores = List.filled_by(count, i => Chore {
+    name: "Chore {i}",
+    minutes: rng.between(5, 15),
+    timing: :window(Span { from: rng.between(120, 180), to: 420 + 30 * rng.below(2) }),
+    heard_by: halls[rng.below(halls.size)],
+  })
+
+  workers = List.filled_by(2 + count / 12, i => Worker { name: "Worker {i}" })
+  Ward { night_minutes: 480, rooms: ["A", "B", "C", "D"], workers, chores }
+}
