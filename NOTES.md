@@ -25,7 +25,7 @@ None.
 - A worker with the skill is linked to a chore even if they're off duty throughout its window.
 - The word after `--favor` is the room's name, even if it starts with a dash. A name that isn't a room's is refused before any plan is sought. The option can't be given twice, even for the same room.
 - The promise compares each plan's worst-off room, so a better-off room may lose quiet, and may even become the worst off. Rooms with 4h 30m and 2h 30m may get 4h 00m and 4h 30m.
-- Chores that are tied by tight gaps move together when that gains quiet.
+- A burst of any size moves when that gains quiet, with or without `--favor`. So do chores that are tied by tight gaps.
 - The same file, with the same room favored or none, always gives the same timetable.
 - Exit code 1 means that the search found no timetable, and not that none can exist. It may miss one, mostly when the staff have little time to spare.
 - A chore takes one worker, with no interruption and no walking time. It's heard from all of its places for its whole length.

@@ -317,8 +317,9 @@ test "a burst of any size moves for a favored room, as far as the promise allows
       + [Chore { ..check, minutes: 370, heard_by: [2] }],
   }
 
-  effort = Effort { attempts: 1, moves: 50 * count }
-  usual_plan = Comparison.for_ward(ward, effort)
+  // The last minute takes a few hundred tries of the whole burst. The command makes more.
+  effort = Effort { attempts: 1, moves: 250 * count }
+  usual_plan = Comparison.for_ward(ward, Effort { ..effort, moves: 50 * count })
   expect usual_plan.old_plan?.least_quiet() == 110 and usual_plan.new_plan.quiet_in(0) <= 280
   expect usual_plan.favoring(0, effort).new_plan.quiet_in(0) == quiet_after
 }

@@ -11,11 +11,31 @@ pub fn Favor.shortfall(self, quiet_minutes: Int) -> Int { max(@promised - quiet_
 
 // A stretch that the search is trying to clear, for one room or else for the whole ward. The chores
 // that make way for it also heed the favor, if it has one.
-pub data Hush { span: Span, room: Size?, favor: Favor? }
+pub data Hush { span: Span, room: Size?, favor: Favor?, aim: Aim = :anywhere }
+
+// Where those chores go. A whole burst needs one of the last two, since its first chores can't tell
+// how much room the rest will take.
+pub type Aim =
+  | anywhere   // outside the stretch if they can, and otherwise with no regard to it
+  | far_off    // as far from it as the rooms' quiet allows
+  | alongside  // just outside it
 
 pub fn Hush.is_broken_by(self, chore: Chore, start: Int) -> Bool {
   chore.span_from(start).overlaps(@span) and @applies_to(chore)
 }
+
+fn Hush.harm(self, chore: Chore, start: Int) -> Int {
+  if not @applies_to(chore) { return 0 }
+  depth = @depth(chore.span_from(start))
+  match @aim {
+    :anywhere => if depth > 0 { 1 } else { 0 }
+    :far_off => max(depth, 0)
+    :alongside => if depth > 0 { minutes_per_day + depth } else { -depth }
+  }
+}
+
+// How far the span reaches in from the nearer end. It isn't positive if the span stays clear.
+fn Hush.depth(self, span: Span) -> Int { min(span.to - @span.from, @span.to - span.from) }
 
 fn Hush.span_for(self, chore: Chore) -> Span? {
   if @applies_to(chore) { @span } else { none }
@@ -74,7 +94,10 @@ fn put_back_together(edit draft: Draft, group: Group, hush: Hush, edit rng: Rng)
   var found = avoiding_hush else Leeway.of(draft, group, _ => none)
 
   // When the chores compete for workers, the start that suits them all may look good to none.
-  if edit found is some(leeway) and rng.chance(0.1) and rng.choice(leeway.starts[0]) is some(run) {
+  if hush.aim is :anywhere
+      and edit found is some(leeway)
+      and rng.chance(0.1)
+      and rng.choice(leeway.starts[0]) is some(run) {
     if not leeway.settle(group, 0, rng.between(run.first, run.last)) { found = none }
   }
 
@@ -105,15 +128,16 @@ fn least_harmful_slot(
 ) -> Slot? {
   chore = draft.ward.chores[index]
   starts = promising_starts(draft, chore, hush, edit rng)
-  var best: Slot? = none, least_harm = (true, Int.max_value(), 0, 0, 0)
+  var best: Slot? = none, least_harm = (Int.max_value(), Int.max_value(), 0, 0, 0)
   draft.each_opening(index, (worker, opening) => {
     each_start_in(opening, chore, allowed, starts, start => {
       span = chore.span_from(start)
       to_favor = hush.favor?.harm(draft, chore, span) else 0
-      main_harm = (hush.is_broken_by(chore, start), to_favor, strain(draft, chore, span))
+      main_harm = (hush.harm(chore, start), to_favor, strain(draft, chore, span))
       if main_harm > (least_harm.0, least_harm.1, least_harm.2) { return }
 
-      harm = (main_harm.0, to_favor, main_harm.2, rooms_woken(draft, chore, span), rng.below(1000))
+      lesser = if hush.aim is :far_off { hush.depth(span) } else { rooms_woken(draft, chore, span) }
+      harm = (main_harm.0, to_favor, main_harm.2, lesser, rng.below(1000))
       if harm < least_harm {
         least_harm = harm
         best = Slot { start, worker }

@@ -1,6 +1,7 @@
-// Looks for a plan with long silences, by lifting a few chores at a time and putting each back
-// where it does least harm. Its plans aren't proved to keep the rules, so callers check them.
+// Looks for a plan with long silences, by lifting a few chores or a whole burst, and putting each
+// back where it does least harm. Its plans aren't proved to keep the rules, so callers check them.
 import random { Rng }
+import ./bursts { Packing }
 import ./draft { Draft }
 import ./placing { Favor, Hush }
 import ./ward { Slot, Span, Ward }
@@ -29,7 +30,15 @@ pub fn improve(ward: Ward, start: [Slot?], effort: Effort, favor: Favor? = none)
     if search.best.score < best.score { best = search.best }
   }
 
-  best.slots
+  // Bursts are moved last, so that they can only add to what small changes find.
+  var search = Search.new(ward, best.slots, favor, random.stream(0, effort.attempts))
+  search.move_bursts(effort.moves / 2)
+  search.anneal(effort.moves / 2)
+  search.polish(effort.moves / 4)
+
+  // A change that helps a badly-off room may also have scattered the burst of a better-off one.
+  search.move_bursts(effort.moves / 4)
+  if search.best.score < best.score { search.best.slots } else { best.slots }
 }
 
 // The lower score is the better plan. The fields count in this order. With no favor, the two that
@@ -104,10 +113,69 @@ fn Search.polish(edit self, moves: Int) {
   }
 }
 
-// Moves some chores, and moves them back unless the new score is accepted. Returns how many.
+// A burst that's moved in part only splits the quiet, so small changes never get a large one across
+// the night. This moves all that a room hears at once, and accepts no setback. Each room is first
+// offered the longest quiet that its windows allow, and the moves that are left go on other tries.
+fn Search.move_bursts(edit self, moves: Int) {
+  heard = bursts.chores_heard(@ward)
+  var moved = 0, seen = Set<List<Size>>()
+  for room in @rooms_by_need() {
+    if moved >= moves { return }
+    if seen.add(heard[room]) and @longer_silences(room, heard[room]).first() is some(span) {
+      hush = Hush { span, room, favor: @favor, aim: :far_off }
+      moved += @try_packing(heard[room], hush, :narrowest_first)
+    }
+  }
+
+  while moved < moves { moved += @try_any_burst(heard) }
+}
+
+// The favored room comes first, and then the worst off.
+fn Search.rooms_by_need(self) -> List<Size> {
+  rooms = List.filled_by(@ward.rooms.size, room => Size(room))
+  rooms.sorted_by(room => (@favor?.room != room, @draft.quiet[room].longest.minutes()))
+}
+
+fn Search.longer_silences(self, room: Size, heard: [Size]) -> List<Span> {
+  longest = @draft.quiet[room].longest.minutes()
+  bursts.possible_silences(@ward, heard).filter(span => span.minutes() > longest)
+}
+
+// Other rooms may lose too much unless their own chores go too, or the burst goes only part of the
+// way. Returns how many chores it looked at, which is never 0.
+fn Search.try_any_burst(edit self, heard: [List<Size>]) -> Int {
+  room = @choose_room()
+  silences = @longer_silences(room, heard[room])
+  if silences.is_empty() { return 1 + heard[room].size }
+
+  var chores = copy heard[room]
+  while @rng.chance(0.5) { chores = bursts.with_neighbors(@ward, heard, chores) }
+
+  hush = @choose_hush(room)
+  if @rng.chance(0.5) {
+    return @try_packing(chores, Hush { ..hush, aim: :alongside }, :nearest_first)
+  }
+
+  span = silences[@rng.below(1 + @rng.below(silences.size))]
+  packing: Packing = if @rng.chance(0.5) { :furthest_first } else { :narrowest_first }
+  @try_packing(chores, Hush { ..hush, span, aim: :far_off }, packing)
+}
+
+fn Search.try_packing(edit self, take chores: List<Size>, hush: Hush, packing: Packing) -> Int {
+  if not @ward.gaps.is_empty() { @add_tied_chores(edit chores) }
+  @rng.shuffle(edit chores)
+  chores.sort_by(i => packing.rank(@ward.chores[i], hush.span))
+  limit = copy @score
+  @try_moving(chores, hush, changed => changed <= limit)
+}
+
 fn Search.try_change(edit self, accepts: fn(Score) -> Bool) -> Int {
-  hush = @choose_hush()
-  chores = @choose_chores(hush)
+  hush = @choose_hush(@choose_room())
+  @try_moving(@choose_chores(hush), hush, accepts)
+}
+
+// Moves the chores, and moves them back unless the new score is accepted. Returns how many.
+fn Search.try_moving(edit self, chores: [Size], hush: Hush, accepts: fn(Score) -> Bool) -> Int {
   former_slots = chores.map(chore => @draft.slots[chore])
   placing.rearrange(edit @draft, chores, hush, edit @rng)
 
@@ -123,17 +191,19 @@ fn Search.try_change(edit self, accepts: fn(Score) -> Bool) -> Int {
   chores.size
 }
 
-// Picks a room, most often a favored or badly-off one, and a stretch a little longer than its
-// longest quiet.
-fn Search.choose_hush(edit self) -> Hush {
+// Most often it's a favored room, or a badly-off one.
+fn Search.choose_room(edit self) -> Size {
   var room = @rng.below(@ward.rooms.size)
   for _ in 0..@rng.below(6) {
     rival = @rng.below(@ward.rooms.size)
     if @draft.quiet[rival].longest.minutes() < @draft.quiet[room].longest.minutes() { room = rival }
   }
 
-  if @favor is some(favor) and @rng.chance(0.4) { room = favor.room }
+  if @favor is some(favor) and @rng.chance(0.4) { favor.room } else { room }
+}
 
+// Picks a stretch a little longer than the room's longest quiet.
+fn Search.choose_hush(edit self, room: Size) -> Hush {
   night = @ward.night_minutes
   longest = @draft.quiet[room].longest
   most_to_add = 1 + @rng.below(1 + night / 8)
