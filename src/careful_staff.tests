@@ -1,6 +1,6 @@
 // These tests call the real Python.
 import ./narrowing
-import ./sample_wards { cleaning_ward, short_staffed, tied_ward, tiny, usual }
+import ./sample_wards { cleaning_ward, random_ward, short_staffed, tied_ward, tiny, usual }
 import ./ward { Chore, Minute, Span, Timing, Worker }
 
 fn chore(name: Text, from: Minute, to: Minute) -> Chore {
@@ -215,4 +215,24 @@ test "one cleaner sweeps and mops each hall in turn, as early as allowed" {
   sweeps = List.filled_by(halls, hall => 30 + hall * (10 + mop.minutes))
   slots = old_plan(ward) else []
   expect slots.map(slot => Int(slot.start)) == sweeps + sweeps.map(start => start + 10)
+}
+
+test "a twelve-room ward keeps its old plan when each of three halls is mopped soon after sweeping" {
+  base = random_ward(each(0..25), usual)
+  if old_plan(base) is none { return }
+
+  at_most = each(0, 5, 10, 20)
+  sweep = Chore { ..chore("Sweep", 30, 450), skill: "floors" }
+  first = base.chores.size
+  ward = narrowing.narrowed(Ward {
+    ..base,
+    workers: base.workers
+      + [Worker { name: "Cleaner", skills: ["floors"], away: [Span { from: 60, to: 90 }] }],
+    chores: base.chores
+      + List.filled(3, sweep)
+      + List.filled(3, Chore { ..sweep, name: "Mop", minutes: 20 }),
+    gaps: List.filled_by(3, hall => Gap { first: first + hall, then: first + 3 + hall, at_most }),
+  })
+
+  expect old_plan(ward) is some(slots) and rules.is_valid(ward, slots)
 }
