@@ -37,10 +37,6 @@ pub proof fn unheard_chores_change_nothing(
   require is_longest_quiet(ward, a, room, in_a), is_longest_quiet(ward, b, room, in_b)
   claim in_a.to - in_a.from == in_b.to - in_b.from
 
-  prove every minute: Int {
-    is_noisy(ward, a, room, minute) == is_noisy(ward, b, room, minute)
-  }
-
   prove is_quiet(ward, a, room, in_b.from, in_b.to) and is_quiet(ward, b, room, in_a.from, in_a.to)
 }
 
