@@ -8,7 +8,7 @@ None.
 2. A chore that's marked fixed never moves.
 3. No worker does two things at once.
 4. Nobody is given a chore that they lack the skill for, or while they're off duty or on a break.
-5. The worst-off room's longest quiet is never shorter than the worst-off room's under the old plan, even if a room is favored. That room gets the most that this allows.
+5. The worst-off room's longest quiet is never shorter than the worst-off room's under the old plan, even if a room is favored.
 6. The quiet that's reported for a room is real: it hears no chore then, and has no longer stretch.
 7. Every gap is kept in any timetable that's printed, and in the old plan beside it. A gap is the minutes from the end of the chore that an `after` entry names to the start of the chore that has the entry.
 8. A file is refused for clashing gaps only if no timing could keep them, however many staff there were.
@@ -20,7 +20,7 @@ None.
 
 ## Other rules
 - Of two plans, the better gives more quiet to the worst-off room, then to the next worst, and so on. A tie goes to the plan that breaks the rooms' nights into fewer pieces, and then to the one with fewer noisy minutes.
-- With `--favor`, the better of two plans that keep rule 5 gives more quiet to the favored room. If they give it the same, they're ranked as above.
+- A favored room gets the most that rule 5 allows: the better of two plans that keep rule 5 gives more quiet to the favored room. If they give it the same, they're ranked as above.
 - If no more quiet is found for the favored room than it gets without the option, the timetable is exactly the one without the option. If no timetable is found without the option, none is found with it.
 - A worker with the skill is linked to a chore even if they're off duty throughout its window.
 - The word after `--favor` is the room's name, even if it starts with a dash. A name that isn't a room's is refused before any plan is sought. The option can't be given twice, even for the same room.

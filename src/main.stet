@@ -7,6 +7,7 @@ import io
 import system
 import tasks
 import ./comparison { Comparison, NoTimetable }
+import ./links
 import ./narrowing { Clash }
 import ./old_module { WrongAnswer }
 import ./report { report }
@@ -36,7 +37,8 @@ fn stop(exit: Exit, message: Str) -> u8 {
 }
 
 // Apart from --help, all that's printed is one report, on the comparison for the ward that was
-// read. Favoring a room changes only the new plan, and only if that room gains.
+// read. Favoring a room changes only the new plan, only if that room gains, and only the chores
+// that are joined to it.
 claim never uses Stdout except [io.write_stdout, cli.read, cli.report]
 
 claim before io.write_stdout(printed) {
@@ -51,6 +53,10 @@ claim before report(night, comparison) {
         some(room) => comparison.old_plan == made.old_plan
           and (comparison.new_plan.quiet_in(room) > made.new_plan.quiet_in(room)
             or comparison.new_plan == made.new_plan)
+          and every i in 0..ward.chores.size {
+            links.is_joined(ward, room, :chore(i))
+              or comparison.new_plan.slots[i] == made.new_plan.slots[i]
+          }
       }
     }
 }
