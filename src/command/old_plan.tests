@@ -1,7 +1,7 @@
 // The old plan that's printed for a ward with gaps, and wards that have none.
 import server/scenarios { CommandResult }
 import ./tool { run_ward, with_tool }
-import ./ward_files { WorkerEntry, chore, hall_ward }
+import ./ward_files { WorkerEntry, chore, hall_ward, short_night }
 
 test "if putting a job off loses the old plan, the second try finds it" with scenarios {
   ward = hall_ward(
@@ -35,6 +35,26 @@ test "if putting a job off loses the old plan, the second try finds it" with sce
     Room 2    3h 50m  02:10-06:00    3h 50m  02:10-06:00    none
 
     The worst-off room gets 3h 50m of unbroken quiet, against 3h 50m under the old plan.
+
+    """
+  with_tool(() => { expect run_ward(ward) == CommandResult { stdout } })
+}
+
+test "a timetable is printed even if there's no old plan" with scenarios {
+  ward = short_night([chore("Floor", "A", 18, "23:40-00:17"), chore("Bins", "A", 5, "23:55-00:03")])
+  stdout = """
+    Timetable for the night, 23:40-00:20
+
+    Time         Chore  Worker  Old start  Heard in
+    23:40-23:58  Floor  Ana     -          A
+    23:58-00:03  Bins   Ana     -          A
+
+    Longest unbroken quiet
+
+    Room  Old plan    New plan               Change
+    A            -      0h 17m  00:03-00:20       -
+
+    The worst-off room gets 0h 17m of unbroken quiet. The old module couldn't fit every chore in.
 
     """
   with_tool(() => { expect run_ward(ward) == CommandResult { stdout } })

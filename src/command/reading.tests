@@ -3,6 +3,7 @@ import server/scenarios { CommandResult, run_command, write_file }
 import ./tool { run_ward, with_tool }
 import ./ward_files {
   ChoreEntry, LinkEntry, WardFile, WorkerEntry, ana, chore, fixed_chore, hall_links, hall_ward,
+  short_night,
 }
 
 // The washer reaches Room 1 at just the threshold, and the cart misses it by one decibel.
@@ -33,6 +34,24 @@ test "a file may be named, and have its own threshold" with scenarios {
   with_tool(() => {
     write_file("ward.json", ward.to_json())
     expect run_command("ward.json") == CommandResult { stdout }
+  })
+}
+
+test "a command line with no ward exits with 2" with scenarios {
+  stderr = "quiet-ward: too few arguments for WARD: expected 1 (see --help)\n"
+  with_tool(() => {
+    expect run_command("") == CommandResult { exit_code: 2, stderr }
+  })
+}
+
+test "a missing or mistaken file exits with 2" with scenarios {
+  with_tool(() => {
+    expect run_command("x")
+      == CommandResult { exit_code: 2, stderr: "quiet-ward: \"x\": no such file or folder\n" }
+    expect run_ward(short_night([chore("Bins", "A", 9, "23:40-23:45")])) == CommandResult {
+      exit_code: 2,
+      stderr: "quiet-ward: chore \"Bins\" takes longer than its window, 23:40-23:45\n",
+    }
   })
 }
 

@@ -1,7 +1,16 @@
 // The report for a ward that has no gaps and no favored room.
-import server/scenarios { CommandResult }
+import server/scenarios { CommandResult, run_command, write_file }
 import ./tool { run_ward, with_tool }
-import ./ward_files { ana, chore, fixed_chore, hall_ward, worker_with }
+import ./ward_files { ana, chore, fixed_chore, hall_ward, short_night, small_ward, worker_with }
+
+const small_report: [u8] = embed "../../examples/small.txt"
+
+test "the example ward" with scenarios {
+  with_tool(() => {
+    write_file("small.json", small_ward)
+    expect run_command("small.json") == CommandResult { stdout: small_report.utf8_lossy() }
+  })
+}
 
 test "of plans that give the same quiet, the one that wakes the rooms least is chosen"
     with scenarios {
@@ -75,4 +84,14 @@ test "with no chores, every room is quiet all night" with scenarios {
 
     """
   with_tool(() => { expect run_ward(ward) == CommandResult { stdout } })
+}
+
+test "a night may have no chores, or no quiet" with scenarios {
+  with_tool(() => {
+    empty = run_ward(short_night([])).stdout
+    expect empty.contains("There are no chores.\n") and empty.contains("gets 0h 40m")
+
+    full = run_ward(short_night([fixed_chore("Floor", "A", 40, "23:40")])).stdout
+    expect full.contains("\nA       0h 00m      0h 00m      none\n")
+  })
 }

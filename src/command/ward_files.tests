@@ -39,6 +39,8 @@ WardFile is Json
 
 pub fn WardFile.to_json(self) -> Text { json.encode(self) }
 
+pub const small_ward: [u8] = embed "../../examples/small.json"
+
 pub const ana = WorkerEntry { name: "Ana" }
 
 pub const hall_links: List<LinkEntry> = [
@@ -57,6 +59,11 @@ pub fn hall_ward(workers: List<WorkerEntry>, chores: List<ChoreEntry>) -> WardFi
     workers,
     chores,
   }
+}
+
+// Ana works alone, on a night of 40 minutes.
+pub fn short_night(chores: List<ChoreEntry>) -> WardFile {
+  WardFile { night: "23:40-00:20", rooms: ["A"], workers: [ana], chores }
 }
 
 pub fn worker_with(name: Text, skill: Text) -> WorkerEntry { WorkerEntry { name, skills: [skill] } }
