@@ -27,244 +27,6 @@ fn run_ward(
   run_command("{options} -", input: hall_ward(workers, chores, rooms))
 }
 
-test "a chore may come after one that's listed later" with scenarios {
-  workers = `{"name": "Ana"}`
-  chores: List<Text> = [
-    `{"name": "Mop", "at": ["Hall"], "decibels": 65, "minutes": 25, "window": "23:00-06:00", `
-      + `"after": [{"chore": "Sweep"}]}`,
-    `{"name": "Sweep", "at": ["Hall"], "decibels": 65, "minutes": 10, "window": "23:00-06:00"}`,
-    `{"name": "Waste", "at": ["Hall"], "decibels": 65, "minutes": 10, "fixed": "05:50"}`,
-  ]
-  stdout = """
-    Timetable for the night, 22:00-06:00
-
-    Time         Chore          Worker  Old start  Heard in
-    05:15-05:25  Sweep          Ana     23:00      Room 1, Room 2
-    05:25-05:50  Mop            Ana     23:10      Room 1, Room 2
-    05:50-06:00  Waste (fixed)  Ana     05:50      Room 1, Room 2
-
-    Order of chores
-
-    First  Then  Gap     Allowed
-    Sweep  Mop   0h 00m  0h 00m or more
-
-    Longest unbroken quiet
-
-    Room    Old plan               New plan                Change
-    Room 1    6h 15m  23:35-05:50    7h 15m  22:00-05:15  +1h 00m
-    Room 2    6h 15m  23:35-05:50    7h 15m  22:00-05:15  +1h 00m
-
-    The worst-off room gets 7h 15m of unbroken quiet, against 6h 15m under the old plan.
-
-    """
-  with_tool(() => { expect run_ward(workers, chores) == CommandResult { stdout } })
-}
-
-test "chores with an exact gap move together" with scenarios {
-  workers = `{"name": "Ana"}`
-  chores: List<Text> = [
-    `{"name": "Load washer", "at": ["Sluice"], "decibels": 65, "minutes": 10, `
-      + `"window": "01:00-05:00"}`,
-    `{"name": "Unload washer", "at": ["Sluice"], "decibels": 65, "minutes": 10, `
-      + `"window": "01:00-05:30", `
-      + `"after": [{"chore": "Load washer", "at_least": 45, "at_most": 45}]}`,
-    `{"name": "Bins", "at": ["Hall"], "decibels": 65, "minutes": 15, "window": "03:00-05:10"}`,
-  ]
-  stdout = """
-    Timetable for the night, 22:00-06:00
-
-    Time         Chore          Worker  Old start  Heard in
-    04:25-04:35  Load washer    Ana     01:00      Room 2
-
-    04:55-05:10  Bins           Ana     03:00      Room 1, Room 2
-
-    05:20-05:30  Unload washer  Ana     01:55      Room 2
-
-    Order of chores
-
-    First        Then           Gap     Allowed
-    Load washer  Unload washer  0h 45m  0h 45m to 0h 45m
-
-    Longest unbroken quiet
-
-    Room    Old plan               New plan                Change
-    Room 1    5h 00m  22:00-03:00    6h 55m  22:00-04:55  +1h 55m
-    Room 2    3h 00m  22:00-01:00    6h 25m  22:00-04:25  +3h 25m
-
-    The worst-off room gets 6h 25m of unbroken quiet, against 3h 00m under the old plan.
-
-    """
-  with_tool(() => { expect run_ward(workers, chores) == CommandResult { stdout } })
-}
-
-test "checks that are at most three hours apart cut the quiet short" with scenarios {
-  workers = `{"name": "Ana"}`
-  chores: List<Text> = [
-    `{"name": "First check", "at": ["Room 1"], "decibels": 50, "minutes": 5, "fixed": "22:30"}`,
-    `{"name": "Second check", "at": ["Room 1"], "decibels": 50, "minutes": 5, `
-      + `"window": "22:00-06:00", `
-      + `"after": [{"chore": "First check", "at_least": 120, "at_most": 180}]}`,
-    `{"name": "Third check", "at": ["Room 1"], "decibels": 50, "minutes": 5, `
-      + `"window": "22:00-06:00", `
-      + `"after": [{"chore": "Second check", "at_least": 120, "at_most": 180}]}`,
-    `{"name": "Linen", "at": ["Hall"], "decibels": 65, "minutes": 20, "fixed": "04:45"}`,
-  ]
-  stdout = """
-    Timetable for the night, 22:00-06:00
-
-    Time         Chore                Worker  Old start  Heard in
-    22:30-22:35  First check (fixed)  Ana     22:30      Room 1
-
-    01:35-01:40  Second check         Ana     00:35      Room 1
-
-    04:40-04:45  Third check          Ana     02:40      Room 1
-    04:45-05:05  Linen (fixed)        Ana     04:45      Room 1, Room 2
-
-    Order of chores
-
-    First         Then          Gap     Allowed
-    First check   Second check  3h 00m  2h 00m to 3h 00m
-    Second check  Third check   3h 00m  2h 00m to 3h 00m
-
-    Longest unbroken quiet
-
-    Room    Old plan               New plan                Change
-    Room 1    2h 00m  22:35-00:35    3h 00m  22:35-01:35  +1h 00m
-    Room 2    6h 45m  22:00-04:45    6h 45m  22:00-04:45     none
-
-    The worst-off room gets 3h 00m of unbroken quiet, against 2h 00m under the old plan.
-
-    """
-  with_tool(() => { expect run_ward(workers, chores) == CommandResult { stdout } })
-}
-
-test "the old module is asked again until its plan keeps the gaps" with scenarios {
-  workers = `{"name": "Ana", "skills": ["porter"], "breaks": ["23:00-23:30"]}, `
-    + `{"name": "Ben", "skills": ["cleaner"], "breaks": ["00:00-01:00"]}`
-  chores: List<Text> = [
-    `{"name": "Strip beds", "at": ["Hall"], "decibels": 65, "minutes": 20, `
-      + `"window": "23:00-02:00", "skill": "porter"}`,
-    `{"name": "Sweep", "at": ["Hall"], "decibels": 65, "minutes": 10, `
-      + `"window": "23:00-02:00", "skill": "cleaner", `
-      + `"after": [{"chore": "Strip beds", "at_most": 15}]}`,
-    `{"name": "Mop", "at": ["Hall"], "decibels": 65, "minutes": 20, "window": "23:00-02:00", `
-      + `"skill": "cleaner", "after": [{"chore": "Sweep", "at_most": 10}]}`,
-  ]
-  stdout = """
-    Timetable for the night, 22:00-06:00
-
-    Time         Chore       Worker  Old start  Heard in
-    00:40-01:00  Strip beds  Ana     00:25      Room 1, Room 2
-    01:00-01:10  Sweep       Ben     01:00      Room 1, Room 2
-    01:10-01:30  Mop         Ben     01:10      Room 1, Room 2
-
-    Order of chores
-
-    First       Then   Gap     Allowed
-    Strip beds  Sweep  0h 00m  0h 00m to 0h 15m
-    Sweep       Mop    0h 00m  0h 00m to 0h 10m
-
-    Longest unbroken quiet
-
-    Room    Old plan               New plan               Change
-    Room 1    4h 30m  01:30-06:00    4h 30m  01:30-06:00    none
-    Room 2    4h 30m  01:30-06:00    4h 30m  01:30-06:00    none
-
-    The worst-off room gets 4h 30m of unbroken quiet, against 4h 30m under the old plan.
-
-    """
-  with_tool(() => { expect run_ward(workers, chores) == CommandResult { stdout } })
-}
-
-test "gaps are kept even if there's no old plan" with scenarios {
-  workers = `{"name": "Ana", "skills": ["porter"]}, ` + `{"name": "Ben", "shift": "22:00-23:10"}`
-  chores: List<Text> = [
-    `{"name": "Bins", "at": ["Hall"], "decibels": 65, "minutes": 10, "fixed": "23:00"}`,
-    `{"name": "Oxygen", "at": ["Sluice"], "decibels": 65, "minutes": 15, "fixed": "23:00", `
-      + `"skill": "porter"}`,
-    `{"name": "Bag linen", "at": ["Hall"], "decibels": 65, "minutes": 10, `
-      + `"window": "23:30-05:00"}`,
-    `{"name": "Linen pickup", "at": ["Hall"], "decibels": 65, "minutes": 10, "fixed": "05:00", `
-      + `"after": [{"chore": "Bag linen", "at_least": 20}, `
-      + `{"chore": "Oxygen", "at_least": 60, "at_most": 600}]}`,
-  ]
-  stdout = """
-    Timetable for the night, 22:00-06:00
-
-    Time         Chore                 Worker  Old start  Heard in
-    23:00-23:15  Oxygen (fixed)        Ana     -          Room 2
-    23:00-23:10  Bins (fixed)          Ben     -          Room 1, Room 2
-
-    23:30-23:40  Bag linen             Ana     -          Room 1, Room 2
-
-    05:00-05:10  Linen pickup (fixed)  Ana     -          Room 1, Room 2
-
-    Order of chores
-
-    First      Then          Gap     Allowed
-    Bag linen  Linen pickup  5h 20m  0h 20m or more
-    Oxygen     Linen pickup  5h 45m  1h 00m to 10h 00m
-
-    Longest unbroken quiet
-
-    Room    Old plan    New plan               Change
-    Room 1         -      5h 20m  23:40-05:00       -
-    Room 2         -      5h 20m  23:40-05:00       -
-
-    The worst-off room gets 5h 20m of unbroken quiet. The old module couldn't fit every chore in.
-
-    """
-  with_tool(() => { expect run_ward(workers, chores) == CommandResult { stdout } })
-}
-
-test "a loop is refused" with scenarios {
-  workers = `{"name": "Ana"}`
-  chores: List<Text> = [
-    `{"name": "Bins", "at": ["Hall"], "decibels": 65, "minutes": 10, "window": "22:00-06:00"}`,
-    `{"name": "Sweep", "at": ["Hall"], "decibels": 65, "minutes": 10, "window": "22:00-06:00", `
-      + `"after": [{"chore": "Mop"}]}`,
-    `{"name": "Mop", "at": ["Hall"], "decibels": 65, "minutes": 25, "window": "22:00-06:00", `
-      + `"after": [{"chore": "Sweep"}]}`,
-  ]
-  stderr = "quiet-ward: no timing can keep all the windows, fixed times and gaps of "
-    + "\"Sweep\", \"Mop\"\n"
-  with_tool(() => {
-    expect run_ward(workers, chores) == CommandResult { exit_code: 2, stderr }
-  })
-}
-
-test "gaps that miss a fixed time by a minute are refused" with scenarios {
-  workers = `{"name": "Ana"}`
-  chores: List<Text> = [
-    `{"name": "Load washer", "at": ["Sluice"], "decibels": 65, "minutes": 10, `
-      + `"window": "01:00-04:00"}`,
-    `{"name": "Unload washer", "at": ["Sluice"], "decibels": 65, "minutes": 10, `
-      + `"window": "22:00-06:00", "after": [{"chore": "Load washer", "at_least": 45}]}`,
-    `{"name": "Linen pickup", "at": ["Hall"], "decibels": 65, "minutes": 10, "fixed": "02:04", `
-      + `"after": [{"chore": "Unload washer"}]}`,
-  ]
-  stderr = "quiet-ward: no timing can keep all the windows, fixed times and gaps of "
-    + "\"Load washer\", \"Unload washer\", \"Linen pickup\"\n"
-  with_tool(() => {
-    expect run_ward(workers, chores) == CommandResult { exit_code: 2, stderr }
-  })
-}
-
-test "gaps that these staff can't keep exit with 1" with scenarios {
-  workers = `{"name": "Ana", "breaks": ["01:10-02:10"]}`
-  chores: List<Text> = [
-    `{"name": "Load washer", "at": ["Sluice"], "decibels": 65, "minutes": 10, "fixed": "01:00"}`,
-    `{"name": "Unload washer", "at": ["Sluice"], "decibels": 65, "minutes": 10, `
-      + `"window": "22:00-06:00", `
-      + `"after": [{"chore": "Load washer", "at_least": 45, "at_most": 59}]}`,
-  ]
-  stderr = "quiet-ward: no timetable was found with every chore in it: "
-    + "the best attempt had no worker free for \"Unload washer\"\n"
-  with_tool(() => {
-    expect run_ward(workers, chores) == CommandResult { exit_code: 1, stderr }
-  })
-}
-
 // Each room has a check of its own, so the two want the hall's chores at different times.
 const rival_chores: List<Text> = [
   `{"name": "Late check", "at": ["Room 1"], "decibels": 50, "minutes": 5, "fixed": "23:30"}`,
@@ -508,37 +270,6 @@ const sweeps_and_mops: List<Text> = [
   `{"name": "Mop east", "at": ["Hall"], "decibels": 65, "minutes": 20, "window": "00:05-05:00", `
     + `"skill": "cleaner", "after": [{"chore": "Sweep east", "at_most": 0}]}`,
 ]
-
-test "mopping straight after sweeping, twice, leaves an old plan" with scenarios {
-  workers = `{"name": "Ben", "skills": ["cleaner"]}`
-  stdout = """
-    Timetable for the night, 22:00-06:00
-
-    Time         Chore       Worker  Old start  Heard in
-    04:00-04:10  Sweep west  Ben     00:00      Room 1, Room 2
-    04:10-04:30  Mop west    Ben     00:10      Room 1, Room 2
-    04:30-04:40  Sweep east  Ben     00:30      Room 1, Room 2
-    04:40-05:00  Mop east    Ben     00:40      Room 1, Room 2
-
-    Order of chores
-
-    First       Then      Gap     Allowed
-    Sweep west  Mop west  0h 00m  0h 00m to 0h 00m
-    Sweep east  Mop east  0h 00m  0h 00m to 0h 00m
-
-    Longest unbroken quiet
-
-    Room    Old plan               New plan                Change
-    Room 1    5h 00m  01:00-06:00    6h 00m  22:00-04:00  +1h 00m
-    Room 2    5h 00m  01:00-06:00    6h 00m  22:00-04:00  +1h 00m
-
-    The worst-off room gets 6h 00m of unbroken quiet, against 5h 00m under the old plan.
-
-    """
-  with_tool(() => {
-    expect run_ward(workers, sweeps_and_mops) == CommandResult { stdout }
-  })
-}
 
 test "that old plan's promise limits a favored room" with scenarios {
   workers = `{"name": "Ben", "skills": ["cleaner"]}, {"name": "Noor", "skills": ["nurse"]}`

@@ -93,3 +93,11 @@ pub fn ChoreEntry.following(
   entry = AfterEntry { chore: first, at_least, at_most }
   ChoreEntry { ..self, after: (@after else []) + [entry] }
 }
+
+// Two jobs for a cleaner, who has to mop each side of the hall straight after sweeping it.
+pub const sweeps_and_mops: List<ChoreEntry> = [
+  chore("Sweep west", "Hall", 10, "00:00-04:55"),
+  chore("Sweep east", "Hall", 10, "00:05-05:00"),
+  chore("Mop west", "Hall", 20, "00:00-04:55").following("Sweep west", at_most: 0),
+  chore("Mop east", "Hall", 20, "00:05-05:00").following("Sweep east", at_most: 0),
+].map(entry => entry.needing("cleaner"))
