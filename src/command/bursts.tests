@@ -1,32 +1,11 @@
-// These tests run the real main, and the real Python, on a simulated machine.
-import server/scenarios { CommandResult, run_command }
-
-const small_ward: [u8] = embed "../examples/small.json"
-
-fn with_tool(scene: fn()) {
-  scenarios.run(main, autostart: false, files: [("small.json", small_ward)], scene)
+// Wards whose quiet is gained only by moving dozens of chores at once.
+import server/scenarios { CommandResult }
+import ./tool { run_ward, with_tool }
+import ./ward_files {
+  ChoreEntry, WardFile, WorkerEntry, chore, fixed_chore, hall_ward, worker_with,
 }
 
-const two_rooms = `"Room 1", "Room 2"`
-
-// Both rooms hear the hall, and only Room 2 hears the sluice.
-fn hall_ward(workers: Str, chores: [Text], rooms: Str = two_rooms) -> Text {
-  `{"night": "22:00-06:00", "places": ["Hall", "Sluice"], `
-    + `"links": [{"between": ["Hall", "Room 1"], "loss_db": 20}, `
-    + `{"between": ["Hall", "Room 2"], "loss_db": 20}, `
-    + `{"between": ["Sluice", "Room 2"], "loss_db": 20}], `
-    + "\"rooms\": [{rooms}], \"workers\": [{workers}], \"chores\": [{chores.join(", ")}]}"
-}
-
-fn run_ward(
-  workers: Str,
-  chores: [Text],
-  options: Str = "",
-  rooms: Str = two_rooms,
-) -> CommandResult {
-  run_command("{options} -", input: hall_ward(workers, chores, rooms))
-}
-
+// Each has a name, and the kind of chore that they alone do.
 const porters: List<(Text, Text)> = [
   ("Ana", "Linen"),
   ("Ben", "Bins"),
@@ -35,27 +14,19 @@ const porters: List<(Text, Text)> = [
   ("Eli", "Waste"),
 ]
 
-fn first_porters(count: Size) -> Text {
-  porters[..count]
-    .map(((name, kind)) => "\{\"name\": \"{name}\", \"skills\": [\"{kind.lower_ascii()}\"]}")
-    .join(", ")
-}
-
-fn hall_chore(name: Str, kind: Str, minutes: Int, window: Str) -> Text {
-  `{"at": ["Hall"], "decibels": 65, `
-    + "\"name\": \"{name}\", \"minutes\": {minutes}, \"window\": \"{window}\", "
-    + "\"skill\": \"{kind.lower_ascii()}\"}"
+fn first_porters(count: Size) -> List<WorkerEntry> {
+  porters[..count].map(((name, kind)) => worker_with(name, kind.lower_ascii()))
 }
 
 // Each porter has chores of those lengths, whose windows open at 01:00 and close one after another.
-fn rounds_ending_at(hour: Int, lengths: [List<Int>]) -> List<Text> {
-  var chores = List<Text>()
+fn rounds_ending_at(hour: Int, lengths: [List<Int>]) -> List<ChoreEntry> {
+  var chores = List<ChoreEntry>()
   for porter, round in lengths {
     kind = porters[porter].1
     for i, minutes in round {
       closes = 60 * hour - round[i + 1..].sum()
       window = "01:00-0{closes / 60}:{(closes % 60).zero_pad(2)}"
-      chores.push(hall_chore("{kind} {i + 1}", kind, minutes, window))
+      chores.push(chore("{kind} {i + 1}", "Hall", minutes, window).needing(kind.lower_ascii()))
     }
   }
 
@@ -63,7 +34,7 @@ fn rounds_ending_at(hour: Int, lengths: [List<Int>]) -> List<Text> {
 }
 
 test "a burst of two dozen chores moves as a whole" with scenarios {
-  chores = rounds_ending_at(5, List.filled(4, List.filled(6, 5)))
+  ward = hall_ward(first_porters(4), rounds_ending_at(5, List.filled(4, List.filled(6, 5))))
   stdout = """
     Timetable for the night, 22:00-06:00
 
@@ -102,13 +73,11 @@ test "a burst of two dozen chores moves as a whole" with scenarios {
     The worst-off room gets 6h 30m of unbroken quiet, against 4h 30m under the old plan.
 
     """
-  with_tool(() => {
-    expect run_ward(first_porters(4), chores) == CommandResult { stdout }
-  })
+  with_tool(() => { expect run_ward(ward) == CommandResult { stdout } })
 }
 
 test "a large burst moves for a favored room" with scenarios {
-  workers = first_porters(5) + `, {"name": "Noor", "skills": ["nurse"]}`
+  workers = first_porters(5) + [worker_with("Noor", "nurse")]
   rounds = rounds_ending_at(5, [
     [5, 10, 5, 10, 5, 10],
     [10, 5, 5, 15, 5, 5],
@@ -117,14 +86,11 @@ test "a large burst moves for a favored room" with scenarios {
     [7, 8, 7, 8, 7, 8],
   ])
   checks = [
-    ("Check 2", 2, "01:10"),
-    ("First check 3", 3, "00:35"),
-    ("Second check 3", 3, "03:15"),
-  ].map(((name, room, time)) => {
-    `{"decibels": 50, "minutes": 5, "skill": "nurse", `
-      + "\"name\": \"{name}\", \"at\": [\"Room {room}\"], \"fixed\": \"{time}\"}"
-  })
-
+    fixed_chore("Check 2", "Room 2", 5, "01:10"),
+    fixed_chore("First check 3", "Room 3", 5, "00:35"),
+    fixed_chore("Second check 3", "Room 3", 5, "03:15"),
+  ].map(check => check.needing("nurse"))
+  ward = WardFile { ..hall_ward(workers, rounds + checks), rooms: ["Room 1", "Room 2", "Room 3"] }
   stdout = """
     Timetable for the night, 22:00-06:00
 
@@ -178,18 +144,18 @@ test "a large burst moves for a favored room" with scenarios {
 
     """
   with_tool(() => {
-    expect run_ward(workers, rounds + checks, "--favor 'Room 1'", two_rooms + `, "Room 3"`)
-      == CommandResult { stdout }
+    expect run_ward(ward, "--favor 'Room 1'") == CommandResult { stdout }
   })
 }
 
 test "a large burst moves late while another stays early" with scenarios {
-  early = porters.flat_map(((_, kind)) => [
-    hall_chore("Early {kind.lower_ascii()} 1", kind, 5, "22:00-02:00"),
-    hall_chore("Early {kind.lower_ascii()} 2", kind, 5, "22:05-02:00"),
+  early = porters.map(((_, kind)) => kind.lower_ascii()).flat_map(skill => [
+    chore("Early {skill} 1", "Hall", 5, "22:00-02:00").needing(skill),
+    chore("Early {skill} 2", "Hall", 5, "22:05-02:00").needing(skill),
   ])
 
-  chores = early + rounds_ending_at(6, List.filled(5, List.filled(6, 5)))
+  late = rounds_ending_at(6, List.filled(5, List.filled(6, 5)))
+  ward = hall_ward(first_porters(5), early + late)
   stdout = """
     Timetable for the night, 22:00-06:00
 
@@ -245,7 +211,5 @@ test "a large burst moves late while another stays early" with scenarios {
     The worst-off room gets 7h 20m of unbroken quiet, against 4h 30m under the old plan.
 
     """
-  with_tool(() => {
-    expect run_ward(first_porters(5), chores) == CommandResult { stdout }
-  })
+  with_tool(() => { expect run_ward(ward) == CommandResult { stdout } })
 }
