@@ -1,11 +1,9 @@
 // These tests call the real Python.
 import ./narrowing
-import ./sample_wards { cleaning_ward, random_ward, short_staffed, tied_ward, tiny, usual }
-import ./ward { Chore, Minute, Span, Timing, Worker }
-
-fn chore(name: Text, from: Minute, to: Minute) -> Chore {
-  Chore { name, minutes: 10, timing: :window(Span { from, to }) }
+import ./sample_wards {
+  cleaning_ward, random_ward, short_staffed, tied_ward, tiny, usual, window_chore,
 }
+import ./ward { Chore, Span, Timing, Worker }
 
 // Ana is on a break from 10 to 60.
 fn sweep_and_mop(gap: Gap) -> Ward {
@@ -13,7 +11,7 @@ fn sweep_and_mop(gap: Gap) -> Ward {
     night_minutes: 200,
     rooms: ["A"],
     workers: [Worker { name: "Ana", away: [Span { from: 10, to: 60 }] }],
-    chores: [chore("Sweep", 0, 200), chore("Mop", 0, 200)],
+    chores: [window_chore("Sweep", 10, 0, 200), window_chore("Mop", 10, 0, 200)],
     gaps: [gap],
   })
 }
@@ -36,7 +34,7 @@ test "a gap that's too long raises the earlier chore, and one that's too short t
 
 test "there's no old plan if the module gives up when it's asked again" {
   ward = sweep_and_mop(Gap { first: 0, then: 1, at_most: 20 })
-  chores: List<Chore> = [chore("Sweep", 0, 60), chore("Mop", 10, 70)]
+  chores: List<Chore> = [window_chore("Sweep", 10, 0, 60), window_chore("Mop", 10, 10, 70)]
   expect old_plan(Ward { ..ward, chores }) is none
   expect earliest_starts_asked() == [[0, 10], [30, 10]]
 }
@@ -203,12 +201,12 @@ test "staff with time to spare have an old plan for any short jobs, after few qu
 
 test "one cleaner sweeps and mops each hall in turn, as early as allowed" {
   halls = each(1..8)
-  mop = Chore { ..chore("Mop", 30, 480), minutes: each(5, 10, 20) }
+  mop = window_chore("Mop", each(5, 10, 20), 30, 480)
   ward = narrowing.narrowed(Ward {
     night_minutes: 480,
     rooms: ["A"],
     workers: [Worker { name: "Ana" }],
-    chores: List.filled(halls, chore("Sweep", 30, 480)) + List.filled(halls, mop),
+    chores: List.filled(halls, window_chore("Sweep", 10, 30, 480)) + List.filled(halls, mop),
     gaps: List.filled_by(halls, hall => Gap { first: hall, then: halls + hall, at_most: 0 }),
   })
 
@@ -222,7 +220,7 @@ test "a twelve-room ward keeps its old plan when each of three halls is mopped s
   if old_plan(base) is none { return }
 
   at_most = each(0, 5, 10, 20)
-  sweep = Chore { ..chore("Sweep", 30, 450), skill: "floors" }
+  sweep = window_chore("Sweep", 10, 30, 450, skill: "floors")
   first = base.chores.size
   ward = narrowing.narrowed(Ward {
     ..base,

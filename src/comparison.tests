@@ -1,19 +1,17 @@
 import ./narrowing { Clash }
-import ./sample_wards { burst_ward, cramped, random_ward, tied_ward, tiny, usual }
-import ./ward { Chore, Gap, Length, Minute, Worker }
+import ./sample_wards {
+  burst_ward, cramped, fixed_chore, random_ward, tied_ward, tiny, usual, window_chore,
+}
+import ./ward { Chore, Gap, Worker }
 
 const quick = Effort { attempts: 1, moves: 1_000 }
-
-fn chore(name: Text, minutes: Length, from: Minute, to: Minute) -> Chore {
-  Chore { name, minutes, timing: :window(Span { from, to }), heard_by: [0] }
-}
 
 fn one_room(chores: List<Chore>) -> Ward {
   Ward { night_minutes: 100, rooms: ["A"], workers: [Worker { name: "Ana" }], chores }
 }
 
 fn bins_and_linen() -> Ward {
-  one_room([chore("Bins", 10, 30, 100), chore("Linen", 10, 60, 100)])
+  one_room([window_chore("Bins", 10, 30, 100), window_chore("Linen", 10, 60, 100)])
 }
 
 test "chores are put off to a burst at the end of the night" {
@@ -36,14 +34,18 @@ test "a plan from Python that breaks a rule is refused" {
 }
 
 test "a timetable is found even if starting early leaves a chore with no time" {
-  ward = one_room([chore("Floor", 18, 0, 37), chore("Bins", 5, 15, 23)])
+  ward = one_room([window_chore("Floor", 18, 0, 37), window_chore("Bins", 5, 15, 23)])
   comparison = Comparison.for_ward(ward, quick)
   expect comparison.old_plan is none
   expect comparison.new_plan.slots.map(slot => slot.start) == [0, 18]
 }
 
 test "when there's too much to do, a chore that doesn't fit is named" {
-  ward = one_room([chore("Floor", 20, 0, 25), chore("Bins", 5, 0, 12), chore("Linen", 5, 5, 15)])
+  ward = one_room([
+    window_chore("Floor", 20, 0, 25),
+    window_chore("Bins", 5, 0, 12),
+    window_chore("Linen", 5, 5, 15),
+  ])
   expect Comparison.for_ward(ward, quick) fails NoTimetable { left_out: ["Floor"] }
 }
 
@@ -70,7 +72,7 @@ test "a night with no chores is quiet throughout" {
 
 // Room A hears only the linen. Room B hears that too, and a drip that ends at minute 40.
 fn rival_rooms(linen: Chore) -> Ward {
-  drip = Chore { name: "Drip", minutes: 40, timing: :fixed(0), heard_by: [1] }
+  drip = fixed_chore("Drip", 40, 0, heard_by: [1])
   Ward { ..one_room([drip, Chore { ..linen, heard_by: [0, 1] }]), rooms: ["A", "B"] }
 }
 
@@ -79,7 +81,7 @@ fn favoring_a(ward: Ward) -> Comparison { Comparison.for_ward(ward, quick).favor
 fn Plan.minutes(self) -> List<Int> { @quiet.map(span => span.to - span.from) }
 
 test "a favored room gains only what the worst-off room's promise leaves" {
-  ward = rival_rooms(chore("Linen", 10, 40, 75))
+  ward = rival_rooms(window_chore("Linen", 10, 40, 75))
   comparison = favoring_a(ward)
   expect comparison.old_plan?.minutes() == [50, 50] and comparison.new_plan.minutes() == [50, 50]
 
@@ -89,7 +91,7 @@ test "a favored room gains only what the worst-off room's promise leaves" {
 }
 
 test "a favored room gets back what the usual plan takes from it, even with no search" {
-  ward = rival_rooms(chore("Linen", 10, 40, 75))
+  ward = rival_rooms(window_chore("Linen", 10, 40, 75))
   OldModule.earliest_plan.answer_next(some([
     Slot { start: 0, worker: 0 },
     Slot { start: 65, worker: 0 },
@@ -100,8 +102,8 @@ test "a favored room gets back what the usual plan takes from it, even with no s
 }
 
 test "if the old plan is the best for the favored room, the others may still gain on it" {
-  var ward = rival_rooms(chore("Linen", 10, 40, 80))
-  ward.chores.push(Chore { ..chore("Bins", 5, 40, 100), heard_by: [1] })
+  var ward = rival_rooms(window_chore("Linen", 10, 40, 80))
+  ward.chores.push(window_chore("Bins", 5, 40, 100, heard_by: [1]))
   OldModule.earliest_plan.answer_next([0, 70, 50].map(start => Slot { start, worker: 0 }))
   unfavored = Comparison.for_ward(ward, quick)
   expect unfavored.old_plan?.minutes() == [70, 20] and unfavored.new_plan.minutes() == [50, 45]
@@ -116,10 +118,10 @@ test "chores that make way for the favored room go where they keep the promise" 
     rooms: ["A", "B", "C"],
     workers: [Worker { name: "Ana" }],
     chores: [
-      Chore { ..chore("Floor", 3, 4, 34), heard_by: [1, 2] },
-      Chore { ..chore("Bins", 3, 6, 35), heard_by: [0, 1] },
-      Chore { ..chore("Linen", 1, 1, 26), heard_by: [0, 1, 2] },
-      chore("Drip", 4, 6, 10),
+      window_chore("Floor", 3, 4, 34, heard_by: [1, 2]),
+      window_chore("Bins", 3, 6, 35, heard_by: [0, 1]),
+      window_chore("Linen", 1, 1, 26, heard_by: [0, 1, 2]),
+      window_chore("Drip", 4, 6, 10),
     ],
   }
 
@@ -253,9 +255,9 @@ fn longest_silences(ward: Ward, slots: [Slot]) -> List<Int> {
 
 // Room C hears only the bins, which are Ben's, so nothing joins them to room A.
 test "going back to the old plan for a favored room leaves other chores where they were" {
-  var ward = rival_rooms(Chore { ..chore("Linen", 10, 40, 75), skill: "linen" })
+  var ward = rival_rooms(window_chore("Linen", 10, 40, 75, skill: "linen"))
   ward.chores[0].skill = "linen"
-  ward.chores.push(Chore { ..chore("Bins", 10, 30, 100), skill: "bins", heard_by: [2] })
+  ward.chores.push(window_chore("Bins", 10, 30, 100, heard_by: [2], skill: "bins"))
   ward.rooms.push("C")
   ward.workers = [
     Worker { name: "Ana", skills: ["linen"] },
@@ -305,8 +307,8 @@ test "however many chores a burst has, the ward gets at least what doing it last
 test "a burst of any size moves for a favored room, as far as the promise allows" {
   count = each(24, 60, 200)
   (check_at, quiet_after) = each((190, 400), (295, 350))
-  burst = Chore { ..chore("Bins", 5, 180, 420), skill: "bins", heard_by: [0, 1] }
-  check = Chore { name: "Check", minutes: 5, timing: :fixed(0), skill: "nurse", heard_by: [1] }
+  burst = window_chore("Bins", 5, 180, 420, heard_by: [0, 1], skill: "bins")
+  check = fixed_chore("Check", 5, 0, heard_by: [1], skill: "nurse")
   ward = Ward {
     night_minutes: 480,
     rooms: ["A", "B", "Worst off"],

@@ -1,33 +1,42 @@
-import ./sample_wards { tangled_ward, tiny }
-import ./ward { Chore, Gap, Minute, Span }
-
-fn chore(name: Text, from: Minute, to: Minute) -> Chore {
-  Chore { name, minutes: 10, timing: :window(Span { from, to }) }
-}
+import ./sample_wards { fixed_chore, tangled_ward, tiny, window_chore }
+import ./ward { Chore, Gap }
 
 fn ward_of(chores: List<Chore>, gaps: List<Gap>) -> Ward {
   Ward { night_minutes: 1439, rooms: ["A"], workers: [], chores, gaps }
 }
 
 test "a window is narrowed from both ends, and isn't made fixed even if one start is left" {
-  pickup = Chore { name: "Pickup", minutes: 10, timing: :fixed(200) }
-  chores: List<Chore> = [chore("Unload", 0, 400), chore("Load", 0, 400), pickup]
+  pickup = fixed_chore("Pickup", 10, 200)
+  chores: List<Chore> = [
+    window_chore("Unload", 10, 0, 400),
+    window_chore("Load", 10, 0, 400),
+    pickup,
+  ]
   gaps: List<Gap> = [
     Gap { first: 1, then: 0, at_least: 45, at_most: 90 },
     Gap { first: 0, then: 2, at_most: 0 },
   ]
-  expect narrowed(ward_of(chores, gaps))
-    == ward_of([chore("Unload", 190, 200), chore("Load", 90, 145), pickup], gaps)
+  expect narrowed(ward_of(chores, gaps)) == ward_of(
+    [window_chore("Unload", 10, 190, 200), window_chore("Load", 10, 90, 145), pickup],
+    gaps,
+  )
 }
 
 test "a gap with no upper limit may last all night" {
-  ward = ward_of([chore("Dusk", 0, 10), chore("Dawn", 1429, 1439)], [Gap { first: 0, then: 1 }])
+  ward = ward_of(
+    [window_chore("Dusk", 10, 0, 10), window_chore("Dawn", 10, 1429, 1439)],
+    [Gap { first: 0, then: 1 }],
+  )
   expect narrowed(ward) == ward
 }
 
 test "a chore that only waits for a loop isn't named as part of it" {
   ward = ward_of(
-    [chore("Bins", 0, 100), chore("Sweep", 0, 400), chore("Mop", 0, 400)],
+    [
+      window_chore("Bins", 10, 0, 100),
+      window_chore("Sweep", 10, 0, 400),
+      window_chore("Mop", 10, 0, 400),
+    ],
     [Gap { first: 2, then: 0 }, Gap { first: 1, then: 2 }, Gap { first: 2, then: 1 }],
   )
   expect narrowed(ward) fails Clash { chores: ["Sweep", "Mop"] }
@@ -35,7 +44,11 @@ test "a chore that only waits for a loop isn't named as part of it" {
 
 test "a chore that only makes a clash worse isn't named" {
   ward = ward_of(
-    [chore("Strip", 100, 400), chore("Load", 100, 400), chore("Unload", 0, 119)],
+    [
+      window_chore("Strip", 10, 100, 400),
+      window_chore("Load", 10, 100, 400),
+      window_chore("Unload", 10, 0, 119),
+    ],
     [Gap { first: 0, then: 1 }, Gap { first: 1, then: 2 }],
   )
   expect narrowed(ward) fails Clash { chores: ["Load", "Unload"] }

@@ -1,7 +1,7 @@
 // These tests call the real Python.
 import random
-import ./sample_wards { cramped, random_ward, tiny, usual }
-import ./ward { Length, Minute, Span, Ward }
+import ./sample_wards { cramped, fixed_chore, random_ward, tiny, usual, window_chore }
+import ./ward { Span, Ward }
 
 fn rooms_that_hear(places: List<Text>, decibels: Decibels) -> List<Size> {
   floor = Floor {
@@ -64,15 +64,11 @@ test "on any floor plan, the rooms that hear a noise are those that a plain mode
     == noises.map(noise => plain_rooms_hearing(floor, noise))
 }
 
-fn chore(minutes: Length, from: Minute, to: Minute) -> Chore {
-  Chore { name: "Bins", minutes, timing: :window(Span { from, to }) }
-}
-
 test "chores start as early as fixed chores, more urgent ones and breaks allow" {
   chores = [
-    chore(10, 0, 100),
-    chore(10, 0, 50),
-    Chore { name: "Linen", minutes: 10, timing: :fixed(5) },
+    window_chore("Bins", 10, 0, 100),
+    window_chore("Bins", 10, 0, 50),
+    fixed_chore("Linen", 10, 5),
   ]
   ana = Worker { name: "Ana", away: [Span { from: 30, to: 60 }] }
   slots = OldModule.earliest_plan(chores, [ana]) else panic("there's time for all three")
@@ -81,20 +77,24 @@ test "chores start as early as fixed chores, more urgent ones and breaks allow" 
 
 test "a chore goes to a worker with the skill" {
   workers = [Worker { name: "Ana" }, Worker { name: "Ben", skills: ["floors"] }]
-  slots = OldModule.earliest_plan([Chore { ..chore(10, 7, 50), skill: "floors" }], workers)
+  slots = OldModule.earliest_plan([window_chore("Bins", 10, 7, 50, skill: "floors")], workers)
   expect slots is some([Slot { start: 7, worker: 1 }])
 }
 
 test "there's no plan if a chore is left with no time" {
-  chores = [chore(10, 0, 19), chore(10, 0, 19)]
+  chores = [window_chore("Bins", 10, 0, 19), window_chore("Bins", 10, 0, 19)]
   expect OldModule.earliest_plan(chores, [Worker { name: "Ana" }]) is none
 }
 
 test "a chore that only just fits still has an old plan" {
   ana = [Worker { name: "Ana" }]
-  expect OldModule.earliest_plan([chore(10, 5, 15)], ana) is some([Slot { start: 5, worker: 0 }])
+  expect OldModule.earliest_plan([window_chore("Bins", 10, 5, 15)], ana)
+    is some([Slot { start: 5, worker: 0 }])
 
-  slots = OldModule.earliest_plan([chore(10, 0, 20), chore(10, 0, 20)], ana) else []
+  slots = OldModule.earliest_plan(
+    [window_chore("Bins", 10, 0, 20), window_chore("Bins", 10, 0, 20)],
+    ana,
+  ) else []
   expect slots.map(slot => slot.start) == [0, 10]
 }
 

@@ -1,6 +1,28 @@
-// Makes wards for tests.
+// Makes chores and wards for tests.
 import random { Rng }
-import ./ward { Chore, Gap, Length, Span, Timing, Ward, Worker }
+import ./ward { Chore, Gap, Length, Minute, Span, Timing, Ward, Worker }
+
+// It has to start and end between `from` and `to`.
+pub fn window_chore(
+  name: Text,
+  minutes: Length,
+  from: Minute,
+  to: Minute,
+  heard_by: List<Size> = [0],
+  skill: Text? = none,
+) -> Chore {
+  Chore { name, minutes, timing: :window(Span { from, to }), skill, heard_by }
+}
+
+pub fn fixed_chore(
+  name: Text,
+  minutes: Length,
+  start: Minute,
+  heard_by: List<Size> = [0],
+  skill: Text? = none,
+) -> Chore {
+  Chore { name, minutes, timing: :fixed(start), skill, heard_by }
+}
 
 pub data Shape {
   night_minutes: Length,
