@@ -17,10 +17,10 @@ def with_cleaner(has_gaps):
     """The cleaner sweeps and mops twice. With the gaps, each mopping follows its sweeping at once."""
     ward = make_ward(halls=300)
     ward["workers"].append({"name": "Cleaner", "skills": ["mop"]})
-    job = {"at": ["Hall 0"], "decibels": 65, "minutes": 5, "window": "21:00-07:00", "skill": "mop"}
+    cleaning = {"at": ["Hall 0"], "decibels": 65, "minutes": 5, "window": "21:00-07:00", "skill": "mop"}
     for side in "AB":
         after = [{"chore": f"Sweep {side}", "at_most": 0}] if has_gaps else []
-        ward["chores"] += [{"name": f"Sweep {side}", **job}, {"name": f"Mop {side}", **job, "after": after}]
+        ward["chores"] += [{"name": f"Sweep {side}", **cleaning}, {"name": f"Mop {side}", **cleaning, "after": after}]
     return ward
 
 

@@ -17,7 +17,7 @@ fn sweep_and_mop(gap: Gap) -> Ward {
 }
 
 fn earliest_starts_asked() -> List<List<Int>> {
-  OldModule.earliest_plan.calls.map(call => call.args.chores.map(job => job.earliest_start()))
+  OldModule.earliest_plan.calls.map(call => call.args.chores.map(chore => chore.earliest_start()))
 }
 
 test "the module is asked once if its plan keeps the gaps" {
@@ -47,7 +47,7 @@ test "a module that ignores a raised start is wrong, and isn't asked forever" {
 
 // The steps as NOTES.md words them. It also says whether a job was put off.
 fn plain_steps(ward: Ward, has_step_3: Bool) -> (List<Slot>?, Bool) {
-  var earliest = ward.chores.map(job => job.earliest_start()), has_put_off = false
+  var earliest = ward.chores.map(chore => chore.earliest_start()), has_put_off = false
   loop {
     chores = with_earliest(ward, earliest) else return (none, has_put_off)
     slots = OldModule.earliest_plan(chores, ward.workers) else return (none, has_put_off)
@@ -63,9 +63,9 @@ fn plain_steps(ward: Ward, has_step_3: Bool) -> (List<Slot>?, Bool) {
 
 fn with_earliest(ward: Ward, earliest: [Int]) -> List<Chore>? {
   var chores = ward.chores
-  for i, job in ward.chores {
-    if earliest[i] > job.latest_start() { return none }
-    if job.timing is :window(window) {
+  for i, chore in ward.chores {
+    if earliest[i] > chore.latest_start() { return none }
+    if chore.timing is :window(window) {
       chores[i].timing = Timing.window(Span { from: earliest[i], to: window.to })
     }
   }
@@ -125,7 +125,7 @@ fn plain_step_3(ward: Ward, slots: [Slot], edit earliest: List<Int>) -> Bool {
       panic("the latest starts are left")
     }
 
-    earliest = narrowed.chores.map(job => job.earliest_start())
+    earliest = narrowed.chores.map(chore => chore.earliest_start())
   }
 
   has_put_off

@@ -184,10 +184,10 @@ fn side_by_side(wards: [Ward]) -> Ward {
       then: chores.size + gap.then,
     })
 
-    chores += ward.chores.map(job => Chore {
-      ..job,
-      skill: "{side} {job.skill else "any"}",
-      heard_by: job.heard_by.map(room => Size(rooms.size + room)),
+    chores += ward.chores.map(chore => Chore {
+      ..chore,
+      skill: "{side} {chore.skill else "any"}",
+      heard_by: chore.heard_by.map(room => Size(rooms.size + room)),
     })
 
     workers += ward.workers.map(worker => {
@@ -216,15 +216,15 @@ fn expect_sound(ward: Ward, plan: Plan) {
   slots = plan.slots
   expect slots.size == ward.chores.size
   var taken = Set<(Int, Int)>()
-  for i, job in ward.chores {
+  for i, chore in ward.chores {
     Slot { start, worker } = slots[i]
-    match job.timing {
+    match chore.timing {
       :fixed(time) => expect start == time
-      :window(window) => expect window.from <= start and start + job.minutes <= window.to
+      :window(window) => expect window.from <= start and start + chore.minutes <= window.to
     }
 
-    if job.skill is some(skill) { expect ward.workers[worker].skills.has(skill) }
-    for minute in start..start + job.minutes {
+    if chore.skill is some(skill) { expect ward.workers[worker].skills.has(skill) }
+    for minute in start..start + chore.minutes {
       expect taken.add((worker, minute))
       expect not ward.workers[worker].away.any(away => away.from <= minute < away.to)
     }
@@ -244,9 +244,9 @@ fn keeps_gaps(ward: Ward, slots: [Slot]) -> Bool {
 fn longest_silences(ward: Ward, slots: [Slot]) -> List<Int> {
   List.filled_by(ward.rooms.size, room => {
     var night = List.filled(ward.night_minutes, u8('.'))
-    for i, job in ward.chores {
-      if not job.heard_by.has(room) { continue }
-      for minute in 0..job.minutes { night[slots[i].start + minute] = '#' }
+    for i, chore in ward.chores {
+      if not chore.heard_by.has(room) { continue }
+      for minute in 0..chore.minutes { night[slots[i].start + minute] = '#' }
     }
 
     night.split('#').map(silence => Int(silence.size)).max() else 0
@@ -278,13 +278,13 @@ test "going back to the old plan for a favored room leaves other chores where th
 // This is the old module's plan for the night run backward, so the search has no part in it.
 fn as_late_as_allowed(ward: Ward) -> List<Slot> {
   night = ward.night_minutes
-  backward = ward.chores.map(job => {
+  backward = ward.chores.map(chore => {
     window = Span {
-      from: night - job.latest_start() - job.minutes,
-      to: night - job.earliest_start(),
+      from: night - chore.latest_start() - chore.minutes,
+      to: night - chore.earliest_start(),
     }
 
-    Chore { ..job, timing: :window(window) }
+    Chore { ..chore, timing: :window(window) }
   })
 
   slots = OldModule.earliest_plan(backward, ward.workers) else panic("the staff have time to spare")

@@ -137,8 +137,9 @@ fn start_limits(ward: Ward) -> (List<Int>, List<Int>) {
   for chore in 0..ward.chores.size { pending.push_back(chore) }
   while pending.pop_front() is some(chore) {
     invariant bound_all_timings(ward, earliest, latest)
-    invariant every i, job in ward.chores {
-      job.earliest_start() <= earliest[i] <= job.latest_start() and latest[i] <= job.latest_start()
+    invariant every i, original in ward.chores {
+      original.earliest_start() <= earliest[i] <= original.latest_start()
+        and latest[i] <= original.latest_start()
     }
 
     invariant every i in 0..ward.chores.size {
@@ -147,9 +148,9 @@ fn start_limits(ward: Ward) -> (List<Int>, List<Int>) {
 
     for at, tie in all_ties[chore] {
       invariant bound_all_timings(ward, earliest, latest)
-      invariant every i, job in ward.chores {
-        job.earliest_start() <= earliest[i] <= job.latest_start()
-          and latest[i] <= job.latest_start()
+      invariant every i, original in ward.chores {
+        original.earliest_start() <= earliest[i] <= original.latest_start()
+          and latest[i] <= original.latest_start()
       }
 
       invariant every i in 0..ward.chores.size {

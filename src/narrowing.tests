@@ -57,9 +57,11 @@ test "a chore that only makes a clash worse isn't named" {
 // Tries every start for each chore in turn, and returns the timings that keep every gap.
 fn all_timings(ward: Ward) -> List<List<Int>> {
   var timings: List<List<Int>> = [[]]
-  for i, job in ward.chores {
-    starts =
-      List.filled_by(job.latest_start() - job.earliest_start() + 1, n => job.earliest_start() + n)
+  for i, chore in ward.chores {
+    starts = List.filled_by(
+      chore.latest_start() - chore.earliest_start() + 1,
+      n => chore.earliest_start() + n,
+    )
     timings = timings.flat_map(timing => starts.map(start => timing + [start]))
     for gap in ward.gaps.filter(gap => max(gap.first, gap.then) == i) {
       timings.retain(timing => {
@@ -83,10 +85,10 @@ test "the starts left are just those of some timing, and the chores that are nam
     return
   }
 
-  for i, job in found.chores {
+  for i, chore in found.chores {
     starts = Set.of(timings.map(timing => timing[i])).keys().sorted()
-    expect starts.first() == job.earliest_start() and starts.last() == job.latest_start()
-    expect starts.size == job.latest_start() - job.earliest_start() + 1
+    expect starts.first() == chore.earliest_start() and starts.last() == chore.latest_start()
+    expect starts.size == chore.latest_start() - chore.earliest_start() + 1
   }
 }
 

@@ -121,18 +121,18 @@ fn plain_earliest_plan(ward: Ward) -> List<Slot>? {
   slots
 }
 
-fn period_of(job: Chore) -> Span {
-  match job.timing {
-    :fixed(start) => Span { from: start, to: start + job.minutes }
+fn period_of(chore: Chore) -> Span {
+  match chore.timing {
+    :fixed(start) => Span { from: start, to: start + chore.minutes }
     :window(window) => window
   }
 }
 
-fn first_free_slot(job: Chore, workers: [Worker], taken: Set<(Int, Int)>) -> Slot? {
-  for start in period_of(job).from..=period_of(job).to - job.minutes {
-    minutes = List.filled_by(job.minutes, n => start + n)
+fn first_free_slot(chore: Chore, workers: [Worker], taken: Set<(Int, Int)>) -> Slot? {
+  for start in period_of(chore).from..=period_of(chore).to - chore.minutes {
+    minutes = List.filled_by(chore.minutes, n => start + n)
     for i, worker in workers {
-      if job.skill is some(skill) and not worker.skills.has(skill) { continue }
+      if chore.skill is some(skill) and not worker.skills.has(skill) { continue }
       if minutes.all(minute => not taken.has((i, minute))) { return Slot { start, worker: i } }
     }
   }

@@ -1,10 +1,10 @@
 import ./ward { Chore, Length, Minute }
 
-// Each job is a start and a length. Returns their positions in order, with a bar for each pause.
-fn listing(jobs: [(Minute, Length)]) -> Text {
-  chores = jobs.map(((start, minutes)) => Chore { name: "Bins", minutes, timing: :fixed(start) })
+// Takes each chore's start and length. Returns their positions in order, with a bar for each pause.
+fn listing(times: [(Minute, Length)]) -> Text {
+  chores = times.map(((start, minutes)) => Chore { name: "Bins", minutes, timing: :fixed(start) })
   ward = Ward { night_minutes: 100, rooms: ["A"], workers: [], chores }
-  slots = jobs.map(((start, _)) => Slot { start, worker: 0 })
+  slots = times.map(((start, _)) => Slot { start, worker: 0 })
   entries(ward, slots)
     .map(entry => if entry.follows_pause { "| {entry.chore}" } else { "{entry.chore}" })
     .join(" ")
