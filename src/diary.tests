@@ -1,18 +1,18 @@
 import random
 
-test "gaps are what's left between spans that overlap or touch" {
+test "free time is what's left between spans that overlap or touch" {
   var diary = Diary.new(100)
   for (from, to) in [(60, 70), (10, 40), (15, 20), (40, 45)] { _ = diary.add(Span { from, to }) }
 
-  gaps = diary.gaps()
-  expect gaps
-    == Gaps { longest: Span { from: 70, to: 100 }, second_longest: 15, count: 3, total: 55 }
-  expect gaps.longest_with(Span { from: 0, to: 5 }) == 30
-  expect gaps.longest_with(Span { from: 70, to: 75 }) == 25
-  expect gaps.longest_with(Span { from: 80, to: 90 }) == 15
+  free = diary.free_time()
+  expect free
+    == FreeTime { longest: Span { from: 70, to: 100 }, second_longest: 15, count: 3, total: 55 }
+  expect free.longest_with(Span { from: 0, to: 5 }) == 30
+  expect free.longest_with(Span { from: 70, to: 75 }) == 25
+  expect free.longest_with(Span { from: 80, to: 90 }) == 15
 }
 
-test "a diary says just when its gaps change, and which spans touch its own" (seed: Int) {
+test "a diary says just when its free time changes, and which spans touch its own" (seed: Int) {
   var rng = random.new(seed), diary = Diary.new(12)
   for _ in 0..30 {
     from = rng.below(12)
@@ -20,13 +20,13 @@ test "a diary says just when its gaps change, and which spans touch its own" (se
     expect diary.touches(span)
       == diary.spans.any(other => other.from <= span.to and span.from <= other.to)
 
-    free_minutes = diary.gaps().total
+    free_minutes = diary.free_time().total
     changed = if rng.chance(0.5) and rng.choice(diary.spans) is some(added) {
       diary.remove(added)
     } else {
       diary.add(span)
     }
 
-    expect changed == (diary.gaps().total != free_minutes)
+    expect changed == (diary.free_time().total != free_minutes)
   }
 }

@@ -1,5 +1,5 @@
 // A plan that's being worked on. Chores can be lifted out of it and put back elsewhere.
-import ./diary { Diary, Gaps }
+import ./diary { Diary, FreeTime }
 import ./narrowing { Tie }
 import ./ward { Slot, Span, Ward }
 
@@ -7,9 +7,9 @@ pub type Draft {
   pub readonly ward: read Ward,
   pub readonly ties: List<List<Tie>>,  // One list for each chore.
   pub readonly slots: List<Slot?>,
-  pub readonly busy: List<Diary>,   // One for each worker.
-  pub readonly noise: List<Diary>,  // One for each room.
-  pub readonly quiet: List<Gaps>,   // The gaps in each room's noise.
+  pub readonly busy: List<Diary>,      // One for each worker.
+  pub readonly noise: List<Diary>,     // One for each room.
+  pub readonly quiet: List<FreeTime>,  // What each room's noise leaves free.
 }
 
 pub fn Draft.new(ward: Ward, slots: [Slot?]) -> Draft {
@@ -22,7 +22,7 @@ pub fn Draft.new(ward: Ward, slots: [Slot?]) -> Draft {
     slots: List.filled(slots.size, none),
     busy: List.filled(ward.workers.size, empty),
     noise: List.filled(ward.rooms.size, empty),
-    quiet: List.filled(ward.rooms.size, empty.gaps()),
+    quiet: List.filled(ward.rooms.size, empty.free_time()),
   }
 
   for i, worker in ward.workers {
@@ -43,7 +43,7 @@ pub fn Draft.place(edit self, chore: Size, slot: Slot) {
   @slots[chore] = slot
   _ = @busy[slot.worker].add(span)
   for room in @ward.chores[chore].heard_by {
-    if @noise[room].add(span) { @quiet[room] = @noise[room].gaps() }
+    if @noise[room].add(span) { @quiet[room] = @noise[room].free_time() }
   }
 }
 
@@ -53,7 +53,7 @@ pub fn Draft.lift(edit self, chore: Size) {
   span = @ward.chores[chore].span_from(slot.start)
   _ = @busy[slot.worker].remove(span)
   for room in @ward.chores[chore].heard_by {
-    if @noise[room].remove(span) { @quiet[room] = @noise[room].gaps() }
+    if @noise[room].remove(span) { @quiet[room] = @noise[room].free_time() }
   }
 }
 
@@ -70,9 +70,9 @@ pub fn Draft.each_opening(self, chore: Size, visit: fn(Size, Span)) {
 
   for i, worker in @ward.workers {
     if not worker.has_skill_for(wanted) { continue }
-    @busy[i].each_gap(gap => {
-      from = max(gap.from, earliest)
-      to = min(gap.to, latest + wanted.minutes)
+    @busy[i].each_free_stretch(free => {
+      from = max(free.from, earliest)
+      to = min(free.to, latest + wanted.minutes)
       if to - from >= wanted.minutes { visit(i, Span { from, to }) }
     })
   }

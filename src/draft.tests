@@ -24,6 +24,6 @@ test "lifting chores and putting them in openings keeps the rules and the rooms'
     slots = draft.slots.filter_map(slot => slot)
     if slots.size < ward.chores.size { continue }
     expect rules.is_valid(ward, slots)
-    expect draft.quiet.map(gaps => gaps.longest) == quiet.longest_in_each_room(ward, slots)
+    expect draft.quiet.map(free => free.longest) == quiet.longest_in_each_room(ward, slots)
   }
 }

@@ -58,11 +58,13 @@ fn Score.of(draft: Draft, favor: Favor? = none) -> Score {
   night = draft.ward.night_minutes
   Score {
     chores_left_out: draft.slots.count(slot => slot is none),
-    shortfall: draft.quiet.sum(gaps => favor?.shortfall(gaps.longest.minutes()) else 0),
+    shortfall: draft.quiet.sum(quiet => favor?.shortfall(quiet.longest.minutes()) else 0),
     favored_lost: favor.map(asked => night - draft.quiet[asked.room].longest.minutes()) else 0,
-    lost_minutes: draft.quiet.map(gaps => night - gaps.longest.minutes()).sorted_by(lost => -lost),
-    quiet_stretches: draft.quiet.sum(gaps => gaps.count),
-    noisy_minutes: draft.quiet.sum(gaps => night - gaps.total),
+    lost_minutes: draft.quiet
+      .map(quiet => night - quiet.longest.minutes())
+      .sorted_by(lost => -lost),
+    quiet_stretches: draft.quiet.sum(quiet => quiet.count),
+    noisy_minutes: draft.quiet.sum(quiet => night - quiet.total),
   }
 }
 
