@@ -16,13 +16,13 @@ None.
 10. `--favor` doesn't change the old plan, and has no effect on a run that doesn't give it.
 11. No name can add a line or a control code to the report.
 12. Putting a job off (step 3 below) never costs a ward an old plan that the other steps would give it.
-13. Favoring a room changes no chore that isn't joined to it. A chore is linked to the rooms that hear it, to the workers with the skill for it (all workers, if it needs none), and to the chores that share its gaps. It's joined to a room if a chain of links leads there.
+13. Favoring a room changes no chore that isn't joined to it. A chore is joined to the rooms that hear it, to the workers with the skill for it (all workers, if it needs none), to the chores that share its gaps, and to whatever those are joined to in turn.
 
 ## Other rules
 - Of two plans, the better gives more quiet to the worst-off room, then to the next worst, and so on. A tie goes to the plan that breaks the rooms' nights into fewer pieces, and then to the one with fewer noisy minutes.
 - A favored room gets the most that rule 5 allows: the better of two plans that keep rule 5 gives more quiet to the favored room. If they give it the same, they're ranked as above.
 - If no more quiet is found for the favored room than it gets without the option, the timetable is exactly the one without the option. If no timetable is found without the option, none is found with it.
-- A worker with the skill is linked to a chore even if they're off duty throughout its window.
+- A worker with the skill is joined to a chore even if they're off duty throughout its window.
 - The word after `--favor` is the room's name, even if it starts with a dash. A name that isn't a room's is refused before any plan is sought. The option can't be given twice, even for the same room.
 - The promise compares each plan's worst-off room, so a better-off room may lose quiet, and may even become the worst off. Rooms with 4h 30m and 2h 30m may get 4h 00m and 4h 30m.
 - A burst of any size moves when that gains quiet, with or without `--favor`. So do chores that are tied by tight gaps.

@@ -1,7 +1,7 @@
 // The new plan beside the old one. Neither Python nor the search is proved, so their plans are
 // checked here, and the claims say that no Comparison can skip those checks.
 import ./careful_staff
-import ./links { Part }
+import ./joins { Part }
 import ./narrowing { Clash }
 import ./old_module { OldModule, WrongAnswer }
 import ./placing { Favor }
@@ -147,7 +147,7 @@ pub fn Comparison.favoring(self, room: Size, effort: Effort) -> Comparison {
 
   // A chore that isn't joined to the room keeps its start and its worker.
   claim every i in 0..@ward.chores.size {
-    links.is_joined(@ward, room, :chore(i)) or result.new_plan.slots[i] == @new_plan.slots[i]
+    joins.is_joined(@ward, room, :chore(i)) or result.new_plan.slots[i] == @new_plan.slots[i]
   }
 
   // Both plans keep the promise, so the one that's better for the room is the one to beat.

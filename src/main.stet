@@ -7,7 +7,7 @@ import io
 import system
 import tasks
 import ./comparison { Comparison, NoTimetable }
-import ./links
+import ./joins
 import ./narrowing { Clash }
 import ./old_module { WrongAnswer }
 import ./report { report }
@@ -54,7 +54,7 @@ claim before report(night, comparison) {
           and (comparison.new_plan.quiet_in(room) > made.new_plan.quiet_in(room)
             or comparison.new_plan == made.new_plan)
           and every i in 0..ward.chores.size {
-            links.is_joined(ward, room, :chore(i))
+            joins.is_joined(ward, room, :chore(i))
               or comparison.new_plan.slots[i] == made.new_plan.slots[i]
           }
       }

@@ -1,12 +1,12 @@
-// Which chores have anything to do with a room.
+// Which chores are joined to a room, and so may change when it's favored.
 import ./ward { Chore, Gap, Slot, Ward }
 
 // Each is a position in one of the ward's lists.
 pub type Thing = room(Size) | worker(Size) | chore(Size)
 
-// A chore is linked to the rooms that hear it, to the workers with the skill for it, and to the
-// chores that share its gaps.
-spec fn chore_has_link(ward: Ward, chore: Size, thing: Thing) -> Bool {
+// A chore involves the rooms that hear it, the workers with the skill for it, and the chores that
+// share its gaps.
+spec fn chore_involves(ward: Ward, chore: Size, thing: Thing) -> Bool {
   chore < ward.chores.size and match thing {
     :room(room) => ward.chores[chore].heard_by.has(room)
     :worker(worker) =>
@@ -15,29 +15,30 @@ spec fn chore_has_link(ward: Ward, chore: Size, thing: Thing) -> Bool {
   }
 }
 
-spec fn are_linked(ward: Ward, a: Thing, b: Thing) -> Bool {
-  (a is :chore(chore) and chore_has_link(ward, chore, b))
-    or (b is :chore(chore) and chore_has_link(ward, chore, a))
+spec fn are_joined_directly(ward: Ward, a: Thing, b: Thing) -> Bool {
+  (a is :chore(chore) and chore_involves(ward, chore, b))
+    or (b is :chore(chore) and chore_involves(ward, chore, a))
 }
 
-// No link leads out of these things.
+// None of these things is joined directly to anything else.
 spec fn stand_apart(ward: Ward, things: Set<Thing>) -> Bool {
   every a: Thing, b: Thing {
-    if things.has(a) and are_linked(ward, a, b) { things.has(b) }
+    if things.has(a) and are_joined_directly(ward, a, b) { things.has(b) }
   }
 }
 
-// A chain of links joins the thing to the room, so there's no way to set one apart from the other.
+// A chain of direct joins leads from the room to the thing, so neither can be set apart from the
+// other.
 pub spec fn is_joined(ward: Ward, room: Size, thing: Thing) -> Bool {
   every things: Set<Thing> {
     if stand_apart(ward, things) and things.has(:room(room)) { things.has(thing) }
   }
 }
 
-fn linked_to(ward: Ward, thing: Thing) -> List<Thing> {
-  claim every other in result { are_linked(ward, thing, other) }
+fn joined_directly_to(ward: Ward, thing: Thing) -> List<Thing> {
+  claim every other in result { are_joined_directly(ward, thing, other) }
   claim every other: Thing {
-    if are_linked(ward, thing, other) { result.has(other) }
+    if are_joined_directly(ward, thing, other) { result.has(other) }
   }
 
   var found = List<Thing>()
@@ -73,17 +74,17 @@ fn joined_to(ward: Ward, room: Size) -> Set<Thing> {
     invariant things.has(:room(room)) and every a in pending { things.has(a) }
     invariant every a in things { is_joined(ward, room, a) }
     invariant every a: Thing, b: Thing {
-      if things.has(a) and are_linked(ward, a, b) { pending.has(a) or things.has(b) }
+      if things.has(a) and are_joined_directly(ward, a, b) { pending.has(a) or things.has(b) }
     }
 
-    linked = linked_to(ward, thing)
-    prove every other in linked { is_joined(ward, room, other) }
-    for at, other in linked {
+    adjoining = joined_directly_to(ward, thing)
+    prove every other in adjoining { is_joined(ward, room, other) }
+    for at, other in adjoining {
       invariant things.has(:room(room)) and every a in pending { things.has(a) }
       invariant every a in things { is_joined(ward, room, a) }
-      invariant every k in 0..at { things.has(linked[k]) }
+      invariant every k in 0..at { things.has(adjoining[k]) }
       invariant every a: Thing, b: Thing {
-        if things.has(a) and are_linked(ward, a, b) {
+        if things.has(a) and are_joined_directly(ward, a, b) {
           a == thing or pending.has(a) or things.has(b)
         }
       }
