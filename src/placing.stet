@@ -2,7 +2,7 @@
 import random { Rng }
 import ./draft { Draft }
 import ./leeway { Group, Leeway, Run }
-import ./ward { Chore, Slot, Span, minutes_per_day }
+import ./ward { Chore, Slot, Span, Ward, minutes_per_day }
 
 // A room that's to get all the quiet it can, so long as every room keeps `promised` minutes.
 pub data Favor { room: Size, promised: Int }
@@ -10,32 +10,73 @@ pub data Favor { room: Size, promised: Int }
 pub fn Favor.shortfall(self, quiet_minutes: Int) -> Int { max(@promised - quiet_minutes, 0) }
 
 // A stretch that the search is trying to clear, for one room or else for the whole ward. The chores
-// that make way for it also heed the favor, if it has one.
-pub data Hush { span: Span, room: Size?, favor: Favor?, aim: Aim = :anywhere }
+// that make way for it also heed the favor, if it has one. A whole burst needs a packing, since its
+// first chores can't tell how much room the rest will take. A few chores need none.
+pub data Hush { span: Span, room: Size?, favor: Favor?, packing: Packing? = none }
 
-// Where those chores go. A whole burst needs one of the last two, since its first chores can't tell
-// how much room the rest will take.
-pub type Aim =
-  | anywhere   // outside the stretch if they can, and otherwise with no regard to it
-  | far_off    // as far from it as the rooms' quiet allows
-  | alongside  // just outside it
+// Where a burst goes on each side of a hush, and which of its chores go back first.
+pub type Packing =
+  // Far off, beginning with the chores that can go furthest. This packs them most tightly, but may
+  // crowd out one that can't come any nearer.
+  | furthest_first
+  // Far off, beginning with the chores that can come least near.
+  | narrowest_first
+  // Right alongside the hush, beginning with the chores that can go least far.
+  | alongside
+
+// A lower turn goes back sooner. The fields count in this order.
+data Turn { can_move: Bool, can_take_either_side: Bool, by_packing: (Int, Int) }
+
+Turn is Ordered
+
+// Sorts a burst's chores into the order in which they're to go back.
+pub fn Packing.sort(self, edit chores: List<Size>, ward: Ward, quiet: Span) {
+  chores.sort_by(i => @turn(ward.chores[i], quiet))
+}
+
+fn Packing.turn(self, chore: Chore, quiet: Span) -> Turn {
+  (earliest, latest) = (chore.earliest_start(), chore.latest_start())
+  can_precede = chore.earliest_end() <= quiet.from
+
+  // These are the two ends of its window. On either side of the quiet, a lower one is further off.
+  (far, near) = if can_precede {
+    (earliest, latest)
+  } else {
+    (-(latest + chore.minutes), -chore.earliest_end())
+  }
+
+  Turn {
+    can_move: earliest < latest,
+    can_take_either_side: can_precede and latest >= quiet.to,
+    by_packing: match self {
+      :furthest_first => (far, near)
+      :narrowest_first => (near, far)
+      :alongside => (-far, -near)
+    },
+  }
+}
+
+// How well a start suits a hush. Lower is better for both fields.
+data Fit {
+  harm: Int,
+  nearness: Int? = none,  // This settles a tie, for a burst that's to go far off.
+}
+
+fn Hush.fit(self, chore: Chore, span: Span) -> Fit {
+  // How far the span reaches in from the nearer end. It isn't positive if the span stays clear.
+  depth = min(span.to - @span.from, @span.to - span.from)
+  fit = match @packing {
+    none => Fit { harm: if depth > 0 { 1 } else { 0 } }
+    some(:furthest_first | :narrowest_first) => Fit { harm: max(depth, 0), nearness: depth }
+    some(:alongside) => Fit { harm: if depth > 0 { minutes_per_day + depth } else { -depth } }
+  }
+
+  if @applies_to(chore) { fit } else { Fit { ..fit, harm: 0 } }
+}
 
 pub fn Hush.is_broken_by(self, chore: Chore, start: Int) -> Bool {
   chore.span_from(start).overlaps(@span) and @applies_to(chore)
 }
-
-fn Hush.harm(self, chore: Chore, start: Int) -> Int {
-  if not @applies_to(chore) { return 0 }
-  depth = @depth(chore.span_from(start))
-  match @aim {
-    :anywhere => if depth > 0 { 1 } else { 0 }
-    :far_off => max(depth, 0)
-    :alongside => if depth > 0 { minutes_per_day + depth } else { -depth }
-  }
-}
-
-// How far the span reaches in from the nearer end. It isn't positive if the span stays clear.
-fn Hush.depth(self, span: Span) -> Int { min(span.to - @span.from, @span.to - span.from) }
 
 fn Hush.span_for(self, chore: Chore) -> Span? {
   if @applies_to(chore) { @span } else { none }
@@ -94,7 +135,8 @@ fn put_back_together(edit draft: Draft, group: Group, hush: Hush, edit rng: Rng)
   var found = avoiding_hush else Leeway.of(draft, group, _ => none)
 
   // When the chores compete for workers, the start that suits them all may look good to none.
-  if hush.aim is :anywhere
+  // So one is sometimes tried at random, though not in a burst that's being packed.
+  if hush.packing is none
       and edit found is some(leeway)
       and rng.chance(0.1)
       and rng.choice(leeway.starts[0]) is some(run) {
@@ -118,6 +160,19 @@ fn put_back_alone(edit draft: Draft, chore: Size, hush: Hush, edit rng: Rng) {
   draft.place(chore, least_harmful_slot(draft, chore, any_time, hush, edit rng) else return)
 }
 
+// What it would cost to start a chore at some time. The lower harm is the better start. The fields
+// count in this order, here and in MainHarm.
+data Harm {
+  main: MainHarm,
+  scatter: Int,  // The rooms that it would wake, unless the hush's fit settles the tie.
+  luck: Int,
+}
+
+data MainHarm { to_hush: Int, to_favor: Int, strain: Int }
+
+Harm is Ordered
+MainHarm is Ordered
+
 // Returns none if no worker has time for the chore at an allowed start. It must have been lifted.
 fn least_harmful_slot(
   draft: Draft,
@@ -128,20 +183,26 @@ fn least_harmful_slot(
 ) -> Slot? {
   chore = draft.ward.chores[index]
   starts = promising_starts(draft, chore, hush, edit rng)
-  var best: Slot? = none, least_harm = (Int.max_value(), Int.max_value(), 0, 0, 0)
+  var best: Slot? = none, least: Harm? = none
   draft.each_opening(index, (worker, opening) => {
     each_start_in(opening, chore, allowed, starts, start => {
       span = chore.span_from(start)
-      to_favor = hush.favor?.harm(draft, chore, span) else 0
-      main_harm = (hush.harm(chore, start), to_favor, strain(draft, chore, span))
-      if main_harm > (least_harm.0, least_harm.1, least_harm.2) { return }
-
-      lesser = if hush.aim is :far_off { hush.depth(span) } else { rooms_woken(draft, chore, span) }
-      harm = (main_harm.0, to_favor, main_harm.2, lesser, rng.below(1000))
-      if harm < least_harm {
-        least_harm = harm
-        best = Slot { start, worker }
+      fit = hush.fit(chore, span)
+      main = MainHarm {
+        to_hush: fit.harm,
+        to_favor: hush.favor?.harm(draft, chore, span) else 0,
+        strain: strain(draft, chore, span),
       }
+
+      // Most starts lose here, which saves working out the rest.
+      if least is some(rival) and main > rival.main { return }
+
+      scatter = fit.nearness else rooms_woken(draft, chore, span)
+      harm = Harm { main, scatter, luck: rng.below(1000) }
+      if least is some(rival) and harm >= rival { return }
+
+      least = harm
+      best = Slot { start, worker }
     })
   })
 

@@ -1,9 +1,9 @@
 // Looks for a plan with long silences, by lifting a few chores or a whole burst, and putting each
 // back where it does least harm. Its plans aren't proved to keep the rules, so callers check them.
 import random { Rng }
-import ./bursts { Packing }
+import ./bursts
 import ./draft { Draft }
-import ./placing { Favor, Hush }
+import ./placing { Favor, Hush, Packing }
 import ./ward { Slot, Span, Ward }
 
 // How many times the search starts again, and how many times each attempt may move a chore.
@@ -124,7 +124,7 @@ fn Search.move_bursts(edit self, moves: Int) {
   for room in @rooms_by_need() {
     if moved >= moves { return }
     if seen.add(heard[room]) and @longer_silences(room, heard[room]).first() is some(span) {
-      hush = Hush { span, room, favor: @favor, aim: :far_off }
+      hush = Hush { span, room, favor: @favor }
       moved += @try_packing(heard[room], hush, :narrowest_first)
     }
   }
@@ -154,21 +154,19 @@ fn Search.try_any_burst(edit self, heard: [List<Size>]) -> Int {
   while @rng.chance(0.5) { chores = bursts.with_neighbors(@ward, heard, chores) }
 
   hush = @choose_hush(room)
-  if @rng.chance(0.5) {
-    return @try_packing(chores, Hush { ..hush, aim: :alongside }, :nearest_first)
-  }
+  if @rng.chance(0.5) { return @try_packing(chores, hush, :alongside) }
 
   span = silences[@rng.below(1 + @rng.below(silences.size))]
   packing: Packing = if @rng.chance(0.5) { :furthest_first } else { :narrowest_first }
-  @try_packing(chores, Hush { ..hush, span, aim: :far_off }, packing)
+  @try_packing(chores, Hush { ..hush, span }, packing)
 }
 
 fn Search.try_packing(edit self, take chores: List<Size>, hush: Hush, packing: Packing) -> Int {
   if not @ward.gaps.is_empty() { @add_tied_chores(edit chores) }
   @rng.shuffle(edit chores)
-  chores.sort_by(i => packing.rank(@ward.chores[i], hush.span))
+  packing.sort(edit chores, @ward, hush.span)
   limit = copy @score
-  @try_moving(chores, hush, changed => changed <= limit)
+  @try_moving(chores, Hush { ..hush, packing }, changed => changed <= limit)
 }
 
 fn Search.try_change(edit self, accepts: fn(Score) -> Bool) -> Int {

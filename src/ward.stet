@@ -37,6 +37,8 @@ pub fn Chore.latest_start(self) -> Int {
   }
 }
 
+pub fn Chore.earliest_end(self) -> Int { @earliest_start() + @minutes }
+
 // It's the same chore, fixed only if that one is, and it has no start which that one lacks.
 pub spec fn Chore.is_narrowed_from(self, original: Chore) -> Bool {
   @name == original.name
