@@ -6,13 +6,34 @@ import ./draft { Draft }
 import ./placing { Favor, Hush, Packing }
 import ./ward { Slot, Span, Ward }
 
-// How many times the search starts again, and how many times each attempt may move a chore.
+// The search makes `attempts` fresh starts, each of which may move a chore about `moves` times.
+// Then it makes a last pass over the best plan, which takes half as many moves again as an attempt
+// does, even if there were no attempts.
 pub data Effort { attempts: Size, moves: Size }
 
 // On wards of up to 100 chores, more effort than this seldom found a better plan.
 pub fn Effort.for_ward(ward: Ward) -> Effort {
   Effort { attempts: 8, moves: min(1_500 * ward.chores.size, 100_000) }
 }
+
+type Tactic = anneal | polish | move_bursts
+
+// A stage may spend that percentage of the effort's moves.
+data Stage { tactic: Tactic, percent: Int }
+
+const attempt_stages = [
+  Stage { tactic: :anneal, percent: 75 },
+  Stage { tactic: :polish, percent: 25 },
+]
+
+// Bursts are moved only here, so that they can only add to what small changes find.
+const last_pass_stages = [
+  Stage { tactic: :move_bursts, percent: 50 },
+  Stage { tactic: :anneal, percent: 50 },
+  Stage { tactic: :polish, percent: 25 },
+  // A change that helps a badly-off room may also have scattered the burst of a better-off one.
+  Stage { tactic: :move_bursts, percent: 25 },
+]
 
 // Returns the best plan that was found, which is `start` if none is better. A chore's slot is none
 // if no time was found for it. The same arguments always give the same plan.
@@ -25,19 +46,12 @@ pub fn improve(ward: Ward, start: [Slot?], effort: Effort, favor: Favor? = none)
   var best = Found { slots: start, score: Score.of(Draft.new(ward, start), favor) }
   for attempt in 0..effort.attempts {
     var search = Search.new(ward, start, favor, random.stream(0, attempt))
-    search.anneal(effort.moves * 3 / 4)
-    search.polish(effort.moves / 4)
+    search.run(attempt_stages, effort)
     if search.best.score < best.score { best = search.best }
   }
 
-  // Bursts are moved last, so that they can only add to what small changes find.
   var search = Search.new(ward, best.slots, favor, random.stream(0, effort.attempts))
-  search.move_bursts(effort.moves / 2)
-  search.anneal(effort.moves / 2)
-  search.polish(effort.moves / 4)
-
-  // A change that helps a badly-off room may also have scattered the burst of a better-off one.
-  search.move_bursts(effort.moves / 4)
+  search.run(last_pass_stages, effort)
   if search.best.score < best.score { search.best.slots } else { best.slots }
 }
 
@@ -92,6 +106,17 @@ fn Search.new(ward: Ward, start: [Slot?], favor: Favor?, take rng: Rng) -> Searc
   draft = Draft.new(ward, start)
   score = Score.of(draft, favor)
   Search { ward, favor, draft, score, best: Found { slots: start, score }, rng }
+}
+
+fn Search.run(edit self, stages: [Stage], effort: Effort) {
+  for stage in stages {
+    moves = effort.moves * stage.percent / 100
+    match stage.tactic {
+      :anneal => @anneal(moves)
+      :polish => @polish(moves)
+      :move_bursts => @move_bursts(moves)
+    }
+  }
 }
 
 // Accepts setbacks, but ever smaller ones, to get out of plans that no one change would improve.
