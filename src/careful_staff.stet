@@ -1,10 +1,11 @@
 // The old module knows nothing of order. This gets from it the plan that careful staff would.
 import tasks
-import ./jobs { Raise }
+import ./jobs
 import ./narrowing
 import ./old_module { OldModule, WrongAnswer }
+import ./raising { raised }
 import ./rules
-import ./ward { Chore, Gap, Slot, Ward }
+import ./ward { Chore, Slot, Ward }
 
 // Asks again, with later starts, until a plan keeps every gap. Returns none if the module gives up.
 // NOTES.md has the steps.
@@ -34,7 +35,7 @@ pub fn old_plan(ward: Ward) -> List<Slot>? {
     // A module that ignored the later starts would otherwise be asked forever.
     if not rules.is_valid(asked, slots) { fail WrongAnswer.plan }
 
-    raises = ward.gaps.filter_map(gap => raise_for(ward, gap, slots))
+    raises = raising.for_broken_gaps(ward, slots)
     if raises.is_empty() { return slots }
 
     put_off = if may_put_off { jobs.in_the_way(ward, slots) } else { [] }
@@ -47,17 +48,6 @@ pub fn old_plan(ward: Ward) -> List<Slot>? {
       has_put_off = true
     }
   }
-}
-
-// The largest raise wins.
-fn raised(take chores: List<Chore>, raises: [Raise]) -> List<Chore> {
-  for raise in raises {
-    chore = chores[raise.chore]
-    earliest = max(chore.earliest_start(), raise.earliest)
-    chores[raise.chore] = chore.narrowed(earliest, chore.latest_start())
-  }
-
-  chores
 }
 
 // Makes the rest of each job follow the chore that was put off.
@@ -79,17 +69,4 @@ pub spec fn is_asking_about(ward: Ward, chores: [Chore]) -> Bool {
   chores.size == ward.chores.size
     and every i, chore in chores { chore.is_narrowed_from(ward.chores[i]) }
     and if ward.gaps.is_empty() { chores == ward.chores } else { true }
-}
-
-// If the plan breaks the gap, says which chore has to start later, and the first start that would
-// keep it.
-fn raise_for(ward: Ward, gap: Gap, slots: [Slot]) -> Raise? {
-  minutes = ward.minutes_of(gap, slots)
-  if minutes < gap.at_least {
-    Raise { chore: gap.then, earliest: slots[gap.then].start + (gap.at_least - minutes) }
-  } else if gap.at_most is some(most) and minutes > most {
-    Raise { chore: gap.first, earliest: slots[gap.first].start + (minutes - most) }
-  } else {
-    none
-  }
 }

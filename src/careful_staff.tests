@@ -3,7 +3,7 @@ import ./narrowing
 import ./sample_wards {
   cleaning_ward, random_ward, short_staffed, tied_ward, tiny, usual, window_chore,
 }
-import ./ward { Chore, Span, Timing, Worker }
+import ./ward { Chore, Gap, Span, Timing, Worker }
 
 // Ana is on a break from 10 to 60.
 fn sweep_and_mop(gap: Gap) -> Ward {

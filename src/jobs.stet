@@ -1,10 +1,9 @@
 // Chores that are tied by `at_most` gaps make a job. The old module tends to begin every job before
 // it finishes any. Raising them all only repeats that later in the night, so one has to give way.
+// This is step 3 of the old plan in NOTES.md.
 import graph { UnionFind }
-import ./ward { Gap, Slot, Ward }
-
-// The chore is to start no earlier than this, when the module is next asked.
-pub data Raise { chore: Size, earliest: Int }
+import ./raising { Raise }
+import ./ward { Slot, Ward }
 
 // Returns the raises that put off each job which is in the way of one that began before it.
 pub fn in_the_way(ward: Ward, slots: [Slot]) -> List<Raise> {
@@ -13,8 +12,7 @@ pub fn in_the_way(ward: Ward, slots: [Slot]) -> List<Raise> {
   }
 
   leaders = leaders_of_jobs(ward, slots)
-  too_long =
-    ward.gaps.filter(gap => gap.at_most is some(most) and ward.minutes_of(gap, slots) > most)
+  too_long = ward.gaps.filter(gap => ward.excess_of(gap, slots) is not none)
   broken_jobs = Set.of(too_long.map(gap => leaders[gap.first]))
 
   var raises = List<Raise>()

@@ -90,6 +90,13 @@ pub fn Ward.minutes_of(self, gap: Gap, slots: [Slot]) -> Int {
   slots[gap.then].start - (slots[gap.first].start + @chores[gap.first].minutes)
 }
 
+// The minutes by which the gap is too long under a plan, or none if it isn't.
+pub fn Ward.excess_of(self, gap: Gap, slots: [Slot]) -> Int? {
+  most = try gap.at_most
+  minutes = @minutes_of(gap, slots)
+  if minutes > most { minutes - most } else { none }
+}
+
 // When a chore starts, and who does it. A plan is a list of these, in the order of the ward's
 // chores.
 pub data Slot { start: Minute, worker: Size }
