@@ -8,55 +8,106 @@ import ./rules
 import ./ward { Chore, Slot, Ward }
 
 // Asks again, with later starts, until a plan keeps every gap. Returns none if the module gives up.
-// NOTES.md has the steps.
+// The steps are those in NOTES.md, and the caller has done step 1, by narrowing the windows.
 pub fn old_plan(ward: Ward) -> List<Slot>? {
-  // The windows have been narrowed, so no raise can take an earliest start past the latest.
-  proved require narrowing.is_timing(ward, ward.chores.map(chore => chore.latest_start()))
-
+  proved require is_narrowed(ward)
   claim if succeeds {
     any OldModule.earliest_plan(chores, workers) returned answer {
       result == answer and workers == ward.workers and is_asking_about(ward, chores)
     }
   }
 
-  var asked = Ward { ..ward, gaps: [] }, may_put_off = true, has_put_off = false
-  loop {
-    invariant asked.workers == ward.workers and has_only_later_starts(ward, asked.chores)
+  // Step 4. Putting a job off can lose a plan that raising alone would reach. If none was put off,
+  // a second try would only ask the same questions again.
+  first = try_putting_jobs_off(ward)
+  if first.slots is none and first.has_put_off { try_raising_alone(ward) } else { first.slots }
+}
 
-    slots = tasks.isolated(() => OldModule.earliest_plan(asked.chores, asked.workers)) else {
-      if not (may_put_off and has_put_off) { return none }
+data FirstTry { slots: List<Slot>?, has_put_off: Bool }
 
-      // Putting a job off can lose a plan that raising alone would reach.
-      asked.chores = ward.chores
-      may_put_off = false
-      continue
+// Steps 2 and 3.
+fn try_putting_jobs_off(ward: Ward) -> FirstTry {
+  proved require is_narrowed(ward)
+  claim if succeeds {
+    any OldModule.earliest_plan(chores, workers) returned answer {
+      result.slots == answer and workers == ward.workers and is_asking_about(ward, chores)
     }
+  }
 
-    // A module that ignored the later starts would otherwise be asked forever.
-    if not rules.is_valid(asked, slots) { fail WrongAnswer.plan }
+  var chores = ward.chores, has_put_off = false
+  loop {
+    invariant has_only_later_starts(ward, chores)
 
+    slots = ask_module(ward, chores) else return FirstTry { slots: none, has_put_off }
     raises = raising.for_broken_gaps(ward, slots)
-    if raises.is_empty() { return slots }
+    if raises.is_empty() { return FirstTry { slots, has_put_off } }
 
-    put_off = if may_put_off { jobs.in_the_way(ward, slots) } else { [] }
+    put_off = jobs.in_the_way(ward, slots)
     if put_off.is_empty() {
-      // The other chore was no later than its own latest start, and the latest starts keep the gap.
-      prove every raise in raises { raise.earliest <= ward.chores[raise.chore].latest_start() }
-      asked.chores = raised(asked.chores, raises)
+      chores = raised(chores, raises)
     } else {
-      asked.chores = narrowed_again(ward, raised(asked.chores, put_off))
+      chores = narrowed_again(ward, raised(chores, put_off))
       has_put_off = true
     }
   }
 }
 
+// Step 2, with no step 3.
+fn try_raising_alone(ward: Ward) -> List<Slot>? {
+  proved require is_narrowed(ward)
+  claim if succeeds {
+    any OldModule.earliest_plan(chores, workers) returned answer {
+      result == answer and workers == ward.workers and is_asking_about(ward, chores)
+    }
+  }
+
+  var chores = ward.chores
+  loop {
+    invariant has_only_later_starts(ward, chores)
+
+    slots = try ask_module(ward, chores)
+    raises = raising.for_broken_gaps(ward, slots)
+    if raises.is_empty() { return slots }
+
+    chores = raised(chores, raises)
+  }
+}
+
+// Returns the module's plan for the ward's chores with those windows, or none if it gives up.
+fn ask_module(ward: Ward, chores: [Chore]) -> List<Slot>? {
+  claim if succeeds and result is some(slots) {
+    slots.size == chores.size and every i, slot in slots { slot.start <= chores[i].latest_start() }
+  }
+
+  claim if succeeds {
+    any OldModule.earliest_plan(asked, workers) returned answer {
+      result == answer and asked == chores and workers == ward.workers
+    }
+  }
+
+  slots = try tasks.isolated(() => OldModule.earliest_plan(chores, ward.workers))
+
+  // A module that ignored the later starts would otherwise be asked forever. It isn't told of the
+  // gaps, so its plan may break those, and is held only to the other rules.
+  if not rules.is_valid(Ward { ..ward, chores, gaps: [] }, slots) { fail WrongAnswer.plan }
+  slots
+}
+
 // Makes the rest of each job follow the chore that was put off.
 fn narrowed_again(ward: Ward, chores: [Chore]) -> List<Chore> {
+  proved require is_narrowed(ward) and has_only_later_starts(ward, chores)
+  claim has_only_later_starts(ward, result)
+
   narrowed = narrowing.narrowed(Ward { ..ward, chores }) catch _ {
     panic("the latest starts keep every gap")
   }
 
   narrowed.chores
+}
+
+// After step 1, the latest starts keep every gap. So no raise takes an earliest start past them.
+spec fn is_narrowed(ward: Ward) -> Bool {
+  narrowing.is_timing(ward, ward.chores.map(chore => chore.latest_start()))
 }
 
 spec fn has_only_later_starts(ward: Ward, chores: [Chore]) -> Bool {

@@ -1,5 +1,6 @@
 // Makes chores start later, for the next time that the old module is asked. This is step 2 of the
 // old plan in NOTES.md.
+import ./narrowing
 import ./ward { Chore, Gap, Slot, Ward }
 
 // The chore is to start no earlier than this.
@@ -7,6 +8,15 @@ pub data Raise { chore: Size, earliest: Int }
 
 // Returns a raise for each gap that the plan breaks.
 pub fn for_broken_gaps(ward: Ward, slots: [Slot]) -> List<Raise> {
+  // The other chore is no later than its own latest start, and the latest starts keep the gap. So
+  // no raise takes an earliest start past the latest.
+  proved require narrowing.is_timing(ward, ward.chores.map(chore => chore.latest_start()))
+  proved require every i, chore in ward.chores {
+    i < slots.size and slots[i].start <= chore.latest_start()
+  }
+
+  claim every raise in result { raise.earliest <= ward.chores[raise.chore].latest_start() }
+
   ward.gaps.filter_map(gap => raise_for(ward, gap, slots))
 }
 
@@ -25,6 +35,11 @@ fn raise_for(ward: Ward, gap: Gap, slots: [Slot]) -> Raise? {
 
 // The largest raise wins, and latest starts stay.
 pub fn raised(take chores: List<Chore>, raises: [Raise]) -> List<Chore> {
+  claim result.size == (old chores).size
+  claim every i, chore in old chores {
+    result[i].is_narrowed_from(chore) and result[i].latest_start() == chore.latest_start()
+  }
+
   for raise in raises {
     chore = chores[raise.chore]
     earliest = max(chore.earliest_start(), raise.earliest)
