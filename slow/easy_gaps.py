@@ -10,7 +10,8 @@ import time
 
 sys.dont_write_bytecode = True
 sys.path.insert(0, str(pathlib.Path(__file__).parent.parent / "test"))
-from large_ward import make_ward, report
+from helpers.program import report
+from helpers.wards import make_ward
 
 
 def with_cleaner(has_gaps):

@@ -8,7 +8,8 @@ import sys
 
 sys.dont_write_bytecode = True
 sys.path.insert(0, str(pathlib.Path(__file__).parent.parent / "test"))
-from open_ward import make_open_ward, processor_seconds
+from helpers.program import processor_seconds
+from helpers.wards import make_open_ward
 
 FACTOR = 4
 SMALL = {"chores": 100, "rooms": 8, "workers": 6}

@@ -4,7 +4,8 @@ import re
 import sys
 
 sys.dont_write_bytecode = True
-from large_ward import make_ward, report
+from helpers.program import report
+from helpers.wards import make_ward
 
 if __name__ == "__main__":
     ward = make_ward(halls=60)

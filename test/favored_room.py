@@ -4,8 +4,9 @@ import re
 import sys
 
 sys.dont_write_bytecode = True
-from large_ward import check, duration, make_ward, report
-from tied_ward import check_gaps, make_tied_ward
+from helpers.checks import check, check_gaps, duration
+from helpers.program import report
+from helpers.wards import make_tied_ward, make_ward
 
 
 def quiet_by_room(output):
