@@ -4,13 +4,13 @@
     PROGRAM=tmp/main slow/easy_gaps.py
 """
 import pathlib
-import re
 import sys
 import time
 
 sys.dont_write_bytecode = True
 sys.path.insert(0, str(pathlib.Path(__file__).parent.parent / "test"))
 from helpers.program import report
+from helpers.reports import duration
 from helpers.wards import make_ward
 
 
@@ -26,13 +26,12 @@ def with_cleaner(has_gaps):
 
 
 def seconds_and_least_quiet(ward):
+    """It fails if there's no old plan, since only a report with one can be read."""
     began = time.monotonic()
-    verdict = report(ward).splitlines()[-1]
+    printed = report(ward)
     seconds = time.monotonic() - began
-    print(f"{seconds:.0f} s: {verdict}")
-    assert verdict.endswith("under the old plan.")
-    hours, minutes = re.search(r"gets (\d+)h (\d+)m", verdict).groups()
-    return seconds, int(hours) * 60 + int(minutes)
+    print(f"{seconds:.0f} s: the worst-off room gets {duration(printed.least_new)}, against {duration(printed.least_old)}")
+    return seconds, printed.least_new
 
 
 if __name__ == "__main__":

@@ -1,6 +1,5 @@
 #!/usr/bin/env python3
 """Checks that one room's burst moves, though a large ward has hundreds of rooms that are worse off."""
-import re
 import sys
 
 sys.dont_write_bytecode = True
@@ -16,5 +15,6 @@ if __name__ == "__main__":
          "window": "00:00-05:00", "skill": "own"}
         for c in range(48)
     ]
-    row = re.search(r"(?m)^P .*", report(ward))[0]
-    assert re.split(r"  +", row) == ["P", "6h 00m", "01:00-07:00", "7h 00m", "21:00-04:00", "+1h 00m"], row
+    row = report(ward).room("P")
+    assert (row.old_quiet, row.old_times) == ("6h 00m", "01:00-07:00"), row.line
+    assert (row.new_quiet, row.new_times, row.change) == ("7h 00m", "21:00-04:00", "+1h 00m"), row.line

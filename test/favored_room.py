@@ -1,23 +1,12 @@
 #!/usr/bin/env python3
 """Favors rooms of large wards, and compares each report with the one without the option."""
-import re
 import sys
 
 sys.dont_write_bytecode = True
-from helpers.checks import check, check_gaps, duration
+from helpers.checks import check_report
 from helpers.program import report
+from helpers.reports import minutes_in
 from helpers.wards import make_tied_ward, make_ward
-
-
-def quiet_by_room(output):
-    """Each room's longest quiet, in minutes, under the old plan and the new one."""
-    rows = re.findall(r"(?m)^(Room \d+) +(\d+)h (\d+)m  \S+ +(\d+)h (\d+)m", output)
-    return {room: (int(h1) * 60 + int(m1), int(h2) * 60 + int(m2)) for room, h1, m1, h2, m2 in rows}
-
-
-def old_starts(output):
-    rows = [re.split(r"  +", line) for line in output.splitlines() if re.match(r"\d\d:\d\d-", line)]
-    return {row[1]: row[3] for row in rows}
 
 
 def check_other_rooms_are_left_alone():
@@ -32,26 +21,32 @@ def check_other_rooms_are_left_alone():
         {"name": "At both", "at": ["P", "Q"], "window": "23:00-05:00", **own},
     ]
     usual, favored = report(ward), report(ward, "--favor", "P")
-    assert "P was favored, and gets 7h 50m" in favored and re.search(r"(?m)^P .*  7h 40m  21:10-04:50 ", usual)
-    before, after = (re.findall(r"(?m)^\S+  Chore .*", output) for output in (usual, favored))
+    assert favored.favor_line.startswith("P was favored, and gets 7h 50m")
+    assert (usual.room("P").new_quiet, usual.room("P").new_times) == ("7h 40m", "21:10-04:50")
+    before, after = ([row for row in printed.chores if row.label.startswith("Chore ")] for printed in (usual, favored))
     assert len(before) == 300 and after == before
+
+
+def check_room_gains_on_a_tied_ward():
+    ward = make_tied_ward(halls=30)
+    usual = report(ward)
+
+    # This is the room that loses most to the others under the usual plan, or gains least.
+    before = min(usual.rooms, key=lambda row: minutes_in(row.new_quiet) - minutes_in(row.old_quiet))
+    favored = report(ward, "--favor", before.room)
+    check_report(ward, favored)
+    assert len(favored.gaps) >= 100
+    assert favored.least_new >= favored.least_old and favored.old_starts() == usual.old_starts()
+
+    after = favored.room(before.room)
+    assert minutes_in(after.new_quiet) >= minutes_in(after.old_quiet), after.line
+    assert minutes_in(after.new_quiet) > minutes_in(before.new_quiet), f"{before.line} became {after.line}"
+    assert favored.favor_line == (
+        f"{after.room} was favored, and gets {after.new_quiet} of unbroken quiet, "
+        f"against {after.old_quiet} under the old plan."
+    )
 
 
 if __name__ == "__main__":
     check_other_rooms_are_left_alone()
-    ward = make_tied_ward(halls=30)
-    usual = report(ward)
-    before = quiet_by_room(usual)
-
-    # This is the room that loses most to the others under the usual plan, or gains least.
-    room = min(before, key=lambda name: before[name][1] - before[name][0])
-    output = report(ward, "--favor", room)
-    least_old, least_new = check(ward, output)
-    check_gaps(ward, output)
-    assert least_new >= least_old and old_starts(output) == old_starts(usual)
-
-    old, new = quiet_by_room(output)[room]
-    assert new >= old and new > before[room][1], f"{room} went from {before[room]} to {new}"
-    assert output.endswith(
-        f"{room} was favored, and gets {duration(new)} of unbroken quiet, against {duration(old)} under the old plan.\n"
-    )
+    check_room_gains_on_a_tied_ward()

@@ -3,7 +3,7 @@
 import sys
 
 sys.dont_write_bytecode = True
-from helpers.checks import check, check_gaps
+from helpers.checks import check_report
 from helpers.program import report, run
 from helpers.wards import make_tied_ward
 
@@ -25,8 +25,9 @@ def check_long_loop_is_refused(count):
 
 if __name__ == "__main__":
     ward = make_tied_ward(halls=30)
-    output = report(ward)
-    old, new = check(ward, output)
-    check_gaps(ward, output)
+    printed = report(ward)
+    check_report(ward, printed)
+    assert len(printed.gaps) >= 100
+    old, new = printed.least_old, printed.least_new
     assert new >= old + 30, f"the worst-off room only went from {old} minutes to {new}"
     check_long_loop_is_refused(10_000)

@@ -1,6 +1,7 @@
 """Checks a printed report against its ward, which has to come from make_ward or make_tied_ward."""
 import re
 
+from .reports import chore_name, duration
 from .wards import NIGHT_MINUTES, clock, minute, minutes
 
 
@@ -23,59 +24,64 @@ def longest_quiet(room, chores, starts):
     return max((range(*silence.span()) for silence in re.finditer(r"\.+", "".join(night))), key=len)
 
 
-def duration(total):
-    return "%dh %02dm" % divmod(total, 60)
-
-
 def stretch_cells(stretch):
     return [duration(len(stretch)), f"{clock(stretch.start)}-{clock(stretch.stop)}"]
 
 
-def check(ward, output):
-    """Returns the worst-off room's longest quiet under the old plan and the new one."""
-    rows = [re.split(r"  +", line) for line in output.splitlines()]
-    timetable = [row for row in rows if re.fullmatch(r"\d\d:\d\d-\d\d:\d\d", row[0])]
+def in_minutes(starts):
+    return {name: minute(time) for name, time in starts.items()}
+
+
+def check_timetable(ward, report):
     chores = {chore["name"]: chore for chore in ward["chores"]}
     skills = {worker["name"]: worker["skills"] for worker in ward["workers"]}
     busy = {worker["name"]: minutes_away(worker) for worker in ward["workers"]}
-    old_starts, new_starts = {}, {}
-    for period, label, worker, old_start, heard_in in timetable:
-        name, span = label.removesuffix(" (fixed)"), minutes(period)
+    for row in report.chores:
+        name, span = chore_name(row), minutes(row.time)
         chore = chores[name]
-        assert len(span) == chore["minutes"] and chore["skill"] in skills[worker], name
+        assert row.time == f"{clock(span.start)}-{clock(span.stop)}", name
+        assert len(span) == chore["minutes"] and chore["skill"] in skills[row.worker], name
         if "fixed" in chore:
-            assert clock(span.start) == old_start == chore["fixed"], name
+            assert clock(span.start) == row.old_start == chore["fixed"], name
         else:
             assert set(span) <= set(minutes(chore["window"])), name
-        assert busy[worker].isdisjoint(span), name
-        assert heard_in == (", ".join(room for room in ward["rooms"] if hears(room, chore)) or "-"), name
-        busy[worker].update(span)
-        old_starts[name], new_starts[name] = minute(old_start), span.start
+        assert busy[row.worker].isdisjoint(span), name
+        assert row.heard_in == (", ".join(room for room in ward["rooms"] if hears(room, chore)) or "-"), name
+        busy[row.worker].update(span)
 
-    assert len(timetable) == len(new_starts) == len(chores)
-    assert list(new_starts.values()) == sorted(new_starts.values())
+    starts = list(in_minutes(report.new_starts()).values())
+    assert len(report.chores) == len(starts) == len(chores)
+    assert starts == sorted(starts)
 
-    old = [longest_quiet(room, chores, old_starts) for room in ward["rooms"]]
-    new = [longest_quiet(room, chores, new_starts) for room in ward["rooms"]]
-    printed = [row[:5] for row in rows if row[0] in ward["rooms"]]
+
+def check_quiet(ward, report):
+    chores = {chore["name"]: chore for chore in ward["chores"]}
+    old, new = (
+        [longest_quiet(room, chores, starts) for room in ward["rooms"]]
+        for starts in (in_minutes(report.old_starts()), in_minutes(report.new_starts()))
+    )
+    printed = [[row.room, row.old_quiet, row.old_times, row.new_quiet, row.new_times] for row in report.rooms]
     assert printed == [[room, *stretch_cells(a), *stretch_cells(b)] for room, a, b in zip(ward["rooms"], old, new)]
-
-    least_old, least_new = min(map(len, old)), min(map(len, new))
-    assert f"gets {duration(least_new)} of unbroken quiet, against {duration(least_old)} under" in output
-    return least_old, least_new
+    assert (report.least_old, report.least_new) == (min(map(len, old)), min(map(len, new)))
 
 
-def check_gaps(ward, output):
-    timetable, order = re.fullmatch(r"(?s)(.*)Order of chores\n\n(.*)\n\nLongest unbroken.*", output).groups()
-    rows = [re.split(r"  +", line) for line in timetable.splitlines()[3:] if line]
-    new_starts = {row[1]: minutes(row[0]).start for row in rows}
-    old_starts = {row[1]: minute(row[3]) for row in rows}
+def check_gaps(ward, report):
+    """Both plans keep the limits of each `after` entry, and "Order of chores" has a row for it."""
+    plans = in_minutes(report.old_starts()), in_minutes(report.new_starts())
     lengths = {chore["name"]: chore["minutes"] for chore in ward["chores"]}
-    expected = [["First", "Then", "Gap", "Allowed"]]
+    expected = []
     for chore in ward["chores"]:
         for entry in chore.get("after", []):
             first, then = entry["chore"], chore["name"]
-            old, new = (starts[then] - starts[first] - lengths[first] for starts in (old_starts, new_starts))
-            assert 20 <= old <= 45 and 20 <= new <= 45, then
-            expected.append([first, then, duration(new), "0h 20m to 0h 45m"])
-    assert len(expected) > 100 and [re.split(r"  +", line) for line in order.splitlines()] == expected
+            least, most = entry.get("at_least", 0), entry.get("at_most")
+            old, new = (starts[then] - starts[first] - lengths[first] for starts in plans)
+            assert least <= min(old, new) and (most is None or max(old, new) <= most), then
+            limit = "or more" if most is None else f"to {duration(most)}"
+            expected.append([first, then, duration(new), f"{duration(least)} {limit}"])
+    assert [[row.first, row.then, row.gap, row.allowed] for row in report.gaps] == expected
+
+
+def check_report(ward, report):
+    check_timetable(ward, report)
+    check_quiet(ward, report)
+    check_gaps(ward, report)

@@ -3,6 +3,8 @@ import json
 import os
 import subprocess
 
+from .reports import Report
+
 
 def run(ward, *options, timeout=None):
     command = [os.environ["PROGRAM"], *options, "-"]
@@ -12,7 +14,7 @@ def run(ward, *options, timeout=None):
 def report(ward, *options):
     result = run(ward, *options)
     assert result.returncode == 0, f"exit code {result.returncode}: {result.stderr}"
-    return result.stdout
+    return Report(result.stdout)
 
 
 def processor_seconds(ward):
