@@ -46,11 +46,12 @@ pub fn entries(ward: Ward, slots: [Slot]) -> List<Entry> {
 
     start = slots[chore].start
 
-    // Either nothing is going on at burst_end, or the chore that ends then lasts until this starts.
+    // If this chore starts after burst_end, nothing is going on at that minute.
     prove if at > 0 and burst_end < start {
       slots[order[at - 1]].start <= burst_end and is_idle(ward, slots, burst_end)
     }
 
+    // Otherwise, the chore that ends then lasts until this one starts.
     prove if at > 0 and burst_end >= start {
       every minute in slots[order[at - 1]].start..start { not is_idle(ward, slots, minute) }
     }
